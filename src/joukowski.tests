@@ -1,0 +1,47 @@
+import math { tau }
+
+type Left = F64 where 0.0001 <= it <= 100.0
+type Up = F64 where -2.0 <= it <= 2.0
+
+const cambered = Circle { center: Complex { re: -0.1, im: 0.2 } }
+
+fn all_the_way_round(circle: Circle) -> List<Complex> {
+  circle.points_at(List.filled_by(361, at => tau * F64(at) / 360.0))
+}
+
+expect to_wing(one) == two
+expect to_wing(Complex { re: 0.0, im: 2.0 }) == Complex { re: 0.0, im: 1.5 }
+expect stretch(one).abs() == 0.0
+expect stretch(two) == one * 0.75
+
+test "points lie on the circle, and go over the top first" {
+  points = all_the_way_round(cambered)
+  expect points.all(w => (w - cambered.center).abs().is_near(cambered.radius(), 1e-14))
+  expect (points[0] - one).abs() < 1e-15
+  expect points[90].im > 1.0
+}
+
+test "every point returns to where it started" (left: Left, up: Up) {
+  circle = Circle { center: Complex { re: -left, im: up } }
+  expect circle.confirm_round_trip(all_the_way_round(circle)) <= 1e-6
+}
+
+test "the underside of a cambered wing returns to inside the unit circle" {
+  under = cambered.points_at([0.75 * tau])[0]
+  expect under.abs() < 1.0
+  expect (cambered.from_wing([to_wing(under)])[0] - under).abs() < 1e-14
+}
+
+test "a point far from the wing comes from far from the circle" {
+  w = Complex { re: each(-9.0, 0.0, 9.0), im: each(-7.0, 7.0) }
+  expect (cambered.from_wing([to_wing(w)])[0] - w).abs() < 1e-13
+}
+
+test "a point on the other branch strays" {
+  expect cambered.confirm_round_trip([one * 0.5]) fails Strayed { start: one * 0.5, back: two }
+}
+
+test "a wrong root from the library is caught" {
+  Libm.csqrt.answer_next([one * each(0.3, F64.nan(), F64.infinity())])
+  expect cambered.confirm_round_trip(cambered.points_at([1.0])) fails Strayed { .. }
+}
