@@ -1,0 +1,105 @@
+// The wing section that a circle maps to, scaled to a chord of 1, and its thickness and camber.
+import math { tau }
+import ./complex { Complex, one, two }
+import ./joukowski { Circle }
+
+// With this many straight pieces on a surface, none is more than 0.002% of the chord off the curve.
+const pieces_per_surface = 256
+
+// Both are fractions of the chord. The camber is negative if the section bows downward.
+pub data Shape { thickness: F64, camber: F64 }
+
+// The chord runs along the x axis, from the nose at 0 to the trailing edge at 1.
+pub data Point { x: F64, y: F64 } where 0.0 <= x <= 1.0 and -1.0 <= y <= 1.0
+
+// The points run from the nose to the trailing edge, and never double back.
+pub type Surface { pub readonly points: List<Point> }
+  claim @points.size >= 2
+  claim @points[0] == Point { x: 0.0, y: 0.0 }
+  claim @points[@points.size - 1] == Point { x: 1.0, y: 0.0 }
+
+pub type Section {
+  pub readonly circle: Circle,
+  // How far round the circle the nose is. The nose is the point farthest from the trailing edge.
+  nose_angle: F64,
+  // From the nose to the trailing edge, in the wing's plane. It's tilted if there's any camber.
+  pub readonly chord: Complex,
+  pub readonly upper: Surface,
+  pub readonly lower: Surface,
+}
+
+// Returns none if the outline hooks back under itself, since it then has no one thickness at each
+// place along the chord, and is no wing.
+pub fn Section.of(circle: Circle) -> Section? {
+  nose_angle = find_nose_angle(circle)
+  nose = joukowski.to_wing(circle.points_at([nose_angle])[0])
+  upper = try Surface.of(circle.points_at(angles_between(nose_angle, 0.0)), nose)
+  lower = try Surface.of(circle.points_at(angles_between(nose_angle, tau)), nose)
+  Section { circle, nose_angle, chord: two - nose, upper, lower }
+}
+
+// Confirms that every point of the outline maps back to where it started on the circle, and returns
+// the farthest that any landed from its start.
+pub fn Section.confirm_round_trip(self) -> F64 {
+  angles = angles_between(@nose_angle, 0.0) + [@nose_angle] + angles_between(@nose_angle, tau)
+  @circle.confirm_round_trip(@circle.points_at(angles))
+}
+
+// Measures at right angles to the chord. The camber is that of the line midway between the
+// surfaces.
+pub fn Section.shape(self) -> Shape {
+  var shape = Shape { thickness: 0.0, camber: 0.0 }
+  for (side, opposite) in [(@upper, @lower), (@lower, @upper)] {
+    for point in side.points {
+      across = opposite.height_at(point.x)
+      middle = (point.y + across) / 2.0
+      shape.thickness = max(shape.thickness, (point.y - across).abs())
+      if middle.abs() > shape.camber.abs() { shape.camber = middle }
+    }
+  }
+
+  shape
+}
+
+// Bisects for the angle at which the outline stops moving away from the trailing edge. Taking the
+// farthest sample instead would tilt the chord, and so spoil the camber.
+fn find_nose_angle(circle: Circle) -> F64 {
+  var low = 0.0, high = tau
+  for _ in 0..48 {
+    middle = (low + high) / 2.0
+    w = circle.points_at([middle])[0]
+    heading = complex.i * (w - circle.center) * joukowski.stretch(w)
+    is_moving_away = (heading / (joukowski.to_wing(w) - two)).re > 0.0
+    if is_moving_away { low = middle } else { high = middle }
+  }
+
+  (low + high) / 2.0
+}
+
+// Leaves out both ends. Even steps on the circle crowd toward the edges, where the outline bends.
+fn angles_between(from: F64, to: F64) -> List<F64> {
+  List.filled_by(pieces_per_surface - 1, at => {
+    from + (to - from) * F64(at + 1) / F64(pieces_per_surface)
+  })
+}
+
+// Takes the circle's points for the part between the nose and the trailing edge.
+fn Surface.of(on_circle: [Complex], nose: Complex) -> Surface? {
+  var points: List<Point> = [Point { x: 0.0, y: 0.0 }], last_x = 0.0
+  for w in on_circle {
+    Complex { re: x, im: y } = (joukowski.to_wing(w) - nose) / (two - nose)
+    if not (last_x < x < 1.0 and -1.0 <= y <= 1.0) { return none }
+    points.push(Point { x, y })
+    last_x = x
+  }
+
+  points.push(Point { x: 1.0, y: 0.0 })
+  Surface { points }
+}
+
+fn Surface.height_at(self, x: F64) -> F64 {
+  after = max(@points.partition_point(point => point.x < x), 1)
+  left = @points[after - 1]
+  right = @points[after]
+  left.y + (right.y - left.y) * (x - left.x) / (right.x - left.x)
+}
