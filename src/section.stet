@@ -49,31 +49,35 @@ pub fn Section.confirm_round_trip(self) -> F64 {
 // surfaces.
 pub fn Section.shape(self) -> Shape {
   var shape = Shape { thickness: 0.0, camber: 0.0 }
-  for (side, opposite) in [(@upper, @lower), (@lower, @upper)] {
-    for point in side.points {
-      across = opposite.height_at(point.x)
-      middle = (point.y + across) / 2.0
-      shape.thickness = max(shape.thickness, (point.y - across).abs())
-      if middle.abs() > shape.camber.abs() { shape.camber = middle }
-    }
-  }
-
+  for point in @upper.points { shape.include(point.y, @lower.height_at(point.x)) }
+  for point in @lower.points { shape.include(@upper.height_at(point.x), point.y) }
   shape
+}
+
+fn Shape.include(edit self, top: F64, bottom: F64) {
+  middle = (top + bottom) / 2.0
+  @thickness = max(@thickness, top - bottom)
+  if middle.abs() > @camber.abs() { @camber = middle }
 }
 
 // Bisects for the angle at which the outline stops moving away from the trailing edge. Taking the
 // farthest sample instead would tilt the chord, and so spoil the camber.
 fn find_nose_angle(circle: Circle) -> F64 {
-  var low = 0.0, high = tau
-  for _ in 0..48 {
-    middle = (low + high) / 2.0
-    w = circle.points_at([middle])[0]
-    heading = complex.i * (w - circle.center) * joukowski.stretch(w)
+  // The steps halve each time, so one call to the C library gives all of their rotations.
+  steps = List.filled_by(48, at => tau.ldexp(-1 - at))
+  var angle = 0.0, spoke = one - circle.center
+  for at, rotation in complex.rotations(steps) {
+    next_spoke = spoke * rotation
+    w = circle.center + next_spoke
+    heading = complex.i * next_spoke * joukowski.stretch(w)
     is_moving_away = (heading / (joukowski.to_wing(w) - two)).re > 0.0
-    if is_moving_away { low = middle } else { high = middle }
+    if is_moving_away {
+      angle += steps[at]
+      spoke = next_spoke
+    }
   }
 
-  (low + high) / 2.0
+  angle
 }
 
 // Leaves out both ends. Even steps on the circle crowd toward the edges, where the outline bends.

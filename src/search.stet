@@ -1,0 +1,59 @@
+// Searches for the circle whose section is nearest to a wanted shape.
+import ./complex { Complex }
+import ./joukowski { Circle }
+import ./section { Section, Shape }
+import ./simplex { Place }
+
+// How far the thickness and the camber may each be from what's wanted, as a fraction of the chord.
+pub const tolerance = 0.0002
+
+// The search goes well past the tolerance, so that a report shows the figures that were asked for.
+const as_good_as_exact = 1e-8
+
+// A circle's fatness is how far left its center is, as a share of the way from there to w = 1. It's
+// about three quarters of the thickness. These give sections within the tolerance of 0% and 100%.
+const least_fatness = 0.0001
+const most_fatness = 0.9998
+
+pub type Fit {
+  pub readonly wanted: Shape,
+  pub readonly section: Section,
+  pub readonly found: Shape,
+}
+  claim identical(@found, @section.shape())
+
+pub fn Fit.is_close(self) -> Bool {
+  (@found.thickness - @wanted.thickness).abs() <= tolerance
+    and (@found.camber - @wanted.camber).abs() <= tolerance
+}
+
+pub fn nearest(wanted: Shape) -> Fit {
+  claim identical(result.wanted, wanted)
+
+  best = simplex.minimize(first_guess(wanted), as_good_as_exact, place => {
+    section = Section.of(circle_at(place)) else return F64.infinity()
+    distance(section.shape(), wanted)
+  })
+
+  section =
+    Section.of(circle_at(best)) else panic("the search starts at a section, and only improves")
+  Fit { wanted, found: section.shape(), section }
+}
+
+fn distance(a: Shape, b: Shape) -> F64 { (a.thickness - b.thickness).hypot(a.camber - b.camber) }
+
+// u swings the fatness between its bounds, so the search meets no wall there. v is the angle at
+// which the center lies above w = 1.
+fn circle_at(place: Place) -> Circle {
+  fatness = least_fatness + (most_fatness - least_fatness) * place.u.sin().powi(2)
+  left = fatness / (1.0 - fatness)
+  Circle { center: Complex { re: -left, im: (1.0 + left) * place.v.tan() } }
+}
+
+// Thin-wing theory's answer, held to the circles whose outlines are sure not to hook back.
+fn first_guess(wanted: Shape) -> Place {
+  Place {
+    u: (wanted.thickness / 1.3).clamp(0.0, 0.7).sqrt().asin(),
+    v: (2.0 * wanted.camber).atan().clamp(-0.7, 0.7),
+  }
+}
