@@ -1,0 +1,97 @@
+// The lift of a section in ideal flow, worked out twice: from the circulation, and by adding up the
+// pressure on its surface. All lifts here are coefficients, and the stream has a speed of 1.
+import math { pi, tau }
+import ./complex { Complex, one }
+import ./joukowski { Circle }
+import ./section { Section }
+
+// This is enough to catch the suction at the nose of any section over about 0.2% thick.
+const panel_count = 8192
+
+pub const tolerance = 0.0005
+
+// From the chord to the oncoming air, with the nose up. Past these, the sharp edge would be in
+// front.
+pub type Degrees = F64 where -90.0 <= it <= 90.0
+
+// The figures are private, so the only way to a lift that can be reported is `coefficient`.
+pub type Lift { from_pressure: F64, from_circulation: F64 }
+
+// Returns none unless the two figures agree.
+pub fn Lift.coefficient(self) -> F64? {
+  claim (result is not none) == ((@from_pressure - @from_circulation).abs() <= 0.0005)
+  claim if result is some(reported) {
+    reported == @from_pressure and reported.is_finite() and @from_circulation.is_finite()
+  }
+
+  if @disagreement() <= tolerance { @from_pressure } else { none }
+}
+
+pub fn Lift.disagreement(self) -> F64 { (@from_pressure - @from_circulation).abs() }
+
+// A short piece of the outline. `span` goes along it counterclockwise, and `on_circle` is where its
+// middle maps back to.
+data Panel { span: Complex, on_circle: Complex }
+
+// A section that's cut into panels, all of whose points have made the round trip.
+pub type Wing {
+  circle: Circle,
+  chord: Complex,
+  panels: List<Panel>,
+  pub readonly round_trip_miss: F64,
+}
+
+pub fn Wing.of(section: Section) -> Wing {
+  claim if succeeds { Circle.confirm_round_trip returned _ }
+
+  // The even points are the panels' ends, and the odd ones their middles. No middle is at the
+  // trailing edge, where the speed would come out as 0/0.
+  circle = section.circle
+  starts =
+    circle.points_at(List.filled_by(2 * panel_count + 1, at => pi * F64(at) / F64(panel_count)))
+  round_trip_miss = circle.confirm_round_trip(starts)
+
+  outline = starts.map(w => joukowski.to_wing(w))
+  middles = circle.from_wing(List.filled_by(panel_count, at => outline[2 * at + 1]))
+  panels = List.filled_by(panel_count, at => {
+    Panel { span: outline[2 * at + 2] - outline[2 * at], on_circle: middles[at] }
+  })
+
+  Wing { circle, chord: section.chord, panels, round_trip_miss }
+}
+
+pub fn Wing.lift_at(self, angle: Degrees) -> Lift {
+  stream = @stream_at(angle)
+  Lift {
+    from_pressure: @pressure_force(stream).im,
+    from_circulation: 2.0 * @circulation(stream) / @chord.abs(),  // the Kutta-Joukowski theorem
+  }
+}
+
+// The air's velocity far from the wing.
+fn Wing.stream_at(self, angle: Degrees) -> Complex {
+  @chord / @chord.abs() * complex.rotation(angle.to_radians())
+}
+
+// The clockwise circulation with which the air leaves the trailing edge smoothly (Kutta's
+// condition).
+fn Wing.circulation(self, stream: Complex) -> F64 {
+  4.0 * pi * (stream * (one - @circle.center).conjugate()).im
+}
+
+// The real part is along the stream, which is drag, and the imaginary part is across it.
+fn Wing.pressure_force(self, stream: Complex) -> Complex {
+  doublet = stream * @circle.radius().powi(2)
+  vortex = complex.i * (@circulation(stream) / tau)
+  var force = Complex { re: 0.0, im: 0.0 }
+  for panel in @panels {
+    spoke = panel.on_circle - @circle.center
+    flow_round_circle = stream.conjugate() - doublet / (spoke * spoke) + vortex / spoke
+    speed_squared = (flow_round_circle / joukowski.stretch(panel.on_circle)).abs_squared()
+
+    // Bernoulli's law gives the pressure. It pushes inward, which is to the left of the span.
+    force += complex.i * panel.span * (1.0 - speed_squared)
+  }
+
+  force / stream / @chord.abs()
+}
