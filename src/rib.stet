@@ -1,0 +1,61 @@
+// A section at its real size. From here to the printed page, lengths are whole micrometers, so that
+// no rounding can change the chord.
+import ./section { Point, Section }
+
+pub type Millimeters = Decimal(3)
+pub type Chord = Millimeters where 1 <= it <= 10_000, "has to be from 1 to 10000 millimeters"
+
+// A place in micrometers. On a rib, x is behind the nose and y is above the chord.
+pub data Spot { x: Int, y: Int }
+
+pub type Rib {
+  pub readonly chord: Chord,
+  // Both run from the nose to the trailing edge.
+  pub readonly upper: List<Spot>,
+  pub readonly lower: List<Spot>,
+}
+  claim spans(@upper, @chord) and spans(@lower, @chord)
+
+// The line starts at the nose, ends exactly one chord behind it, and reaches past neither.
+pub spec fn spans(line: [Spot], chord: Chord) -> Bool {
+  line.size >= 2
+    and line[0] == Spot { x: 0, y: 0 }
+    and line[line.size - 1] == Spot { x: chord.units, y: 0 }
+    and every spot in line { 0 <= spot.x <= chord.units and spot.y.abs() <= chord.units }
+}
+
+pub fn Rib.of(section: Section, chord: Chord) -> Rib {
+  claim result.chord == chord
+  claim is_to_scale(result.upper, section.upper.points, chord)
+  claim is_to_scale(result.lower, section.lower.points, chord)
+
+  Rib {
+    chord,
+    upper: section.upper.points.map(point => enlarged(point, chord)),
+    lower: section.lower.points.map(point => enlarged(point, chord)),
+  }
+}
+
+// Every point is within a micrometer of where the chord's scale puts it, both along and across.
+spec fn is_to_scale(line: [Spot], points: [Point], chord: Chord) -> Bool {
+  line.size == points.size and every at in 0..line.size {
+    (F64(line[at].x) - points[at].x * F64(chord.units)).abs() <= 1.0
+      and (F64(line[at].y) - points[at].y * F64(chord.units)).abs() <= 1.0
+  }
+}
+
+fn enlarged(point: Point, chord: Chord) -> Spot {
+  Spot { x: share_of(chord, point.x), y: share_of(chord, point.y) }
+}
+
+fn share_of(chord: Chord, share: F64) -> Int {
+  require -1.0 <= share <= 1.0
+
+  claim (F64(result) - share * F64(chord.units)).abs() <= 1.0
+  claim -chord.units <= result <= chord.units
+  claim if share >= 0.0 { result >= 0 }
+  claim if share == 0.0 { result == 0 }
+  claim if share == 1.0 { result == chord.units }
+
+  (share * F64(chord.units)).round().to_int() else panic("a share of a chord fits in an Int")
+}

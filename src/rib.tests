@@ -1,0 +1,22 @@
+import ./complex { Complex }
+import ./joukowski { Circle }
+
+fn sample_section() -> Section {
+  Section.of(Circle { center: Complex { re: -0.1, im: 0.1 } })
+    else panic("this circle gives a wing")
+}
+
+test "a rib is as long as its chord" (chord: Chord) {
+  rib = Rib.of(sample_section(), chord)
+  along = (rib.upper + rib.lower).map(spot => spot.x)
+  expect along.min() == 0
+  expect along.max() == chord.units
+}
+
+test "a symmetric rib is as thick as its section says" {
+  section = Section.of(Circle { center: Complex { re: -0.1, im: 0.0 } }) else panic("it's a wing")
+  top = Rib.of(section, 200).upper.map(spot => spot.y).max() else panic("a rib has points")
+  expect F64(2 * top).is_near(200_000.0 * section.shape().thickness, 1.0)
+}
+
+expect enlarged(Point { x: 0.25, y: -0.1 }, 180.975) == Spot { x: 45_244, y: -18_098 }
