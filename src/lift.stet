@@ -12,7 +12,7 @@ pub const tolerance = 0.0005
 
 // From the chord to the oncoming air, with the nose up. Past these, the sharp edge would be in
 // front.
-pub type Degrees = F64 where -90.0 <= it <= 90.0
+pub type Degrees = F64 where -90.0 <= it <= 90.0, "has to be from -90 to 90 degrees"
 
 // The figures are private, so the only way to a lift that can be reported is `coefficient`.
 pub type Lift { from_pressure: F64, from_circulation: F64 }
@@ -34,12 +34,7 @@ pub fn Lift.disagreement(self) -> F64 { (@from_pressure - @from_circulation).abs
 data Panel { span: Complex, on_circle: Complex }
 
 // A section that's cut into panels, all of whose points have made the round trip.
-pub type Wing {
-  circle: Circle,
-  chord: Complex,
-  panels: List<Panel>,
-  pub readonly round_trip_miss: F64,
-}
+pub type Wing { circle: Circle, chord: Complex, panels: List<Panel> }
 
 pub fn Wing.of(section: Section) -> Wing {
   claim if succeeds { Circle.confirm_round_trip returned _ }
@@ -49,7 +44,7 @@ pub fn Wing.of(section: Section) -> Wing {
   circle = section.circle
   starts =
     circle.points_at(List.filled_by(2 * panel_count + 1, at => pi * F64(at) / F64(panel_count)))
-  round_trip_miss = circle.confirm_round_trip(starts)
+  _ = circle.confirm_round_trip(starts)
 
   outline = starts.map(w => joukowski.to_wing(w))
   middles = circle.from_wing(List.filled_by(panel_count, at => outline[2 * at + 1]))
@@ -57,7 +52,7 @@ pub fn Wing.of(section: Section) -> Wing {
     Panel { span: outline[2 * at + 2] - outline[2 * at], on_circle: middles[at] }
   })
 
-  Wing { circle, chord: section.chord, panels, round_trip_miss }
+  Wing { circle, chord: section.chord, panels }
 }
 
 pub fn Wing.lift_at(self, angle: Degrees) -> Lift {

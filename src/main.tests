@@ -1,0 +1,107 @@
+// These tests run the real main, and the real C library, on a simulated machine.
+import server/scenarios { CommandResult, run_command }
+
+fn with_tool(scene: fn()) { scenarios.run(main, autostart: false, scene) }
+
+const caution = "ideal flow, which leaves out drag and stall"
+
+test "a usual section's report" with scenarios {
+  expected = """
+    Wing section, with a chord of 180 mm
+
+               Asked for   Found  On the rib
+    Thickness     12.00%  12.00%    21.60 mm
+    Camber         4.00%   4.00%     7.20 mm
+
+    It's mapped from the circle with center (-0.10146, 0.08964) and radius 1.10510.
+    Every point mapped back to within 0.000001 of where it started on that circle.
+
+    Ideal lift at 10 m/s, at sea level
+
+    Angle (degrees)  Lift coefficient  Newtons per meter of span
+                 -4             0.069                       0.76
+                 -2             0.309                       3.41
+                  0             0.549                       6.05
+                  2             0.788                       8.69
+                  4             1.026                      11.31
+                  6             1.263                      13.93
+                  8             1.499                      16.52
+                 10             1.732                      19.10
+
+    Lift is the total of the surface pressure. It's only shown where its coefficient is
+    within 0.0005 of the one from circulation.
+
+    These figures are for ideal flow, which leaves out drag and stall. A real wing has
+    drag and lifts less than this, more so if it's small and slow or has short wings.
+    It also stalls, often at about 10 degrees, where this table just keeps rising.
+
+    """
+  with_tool(() => {
+    expect run_command("-t 12 -c 4 --chord 180") == CommandResult { stdout: expected }
+  })
+}
+
+// The cells of the lift table's line for an angle.
+fn lift_row(output: Str, angle: Str) -> Text {
+  line = output.lines().first_where(each_line => each_line.trim().starts_with("{angle}  "))
+    else panic("the table has no such angle")
+  line.words().list().join(" ")
+}
+
+test "twice the speed gives four times the lift, at the angles that were asked for" with scenarios {
+  with_tool(() => {
+    output = run_command("-t 12 -c 4 --chord 180 --speed 20 -a 4 -a -4.5").stdout
+    expect lift_row(output, "4") == "4 1.026 45.26"
+    expect lift_row(output, "-4.5") == "-4.5 0.009 0.39"
+  })
+}
+
+test "a symmetric section has no lift when it's level" with scenarios {
+  with_tool(() => {
+    expect lift_row(run_command("-t 9 -c 0 --chord 100").stdout, "0") == "0 0.000 0.00"
+  })
+}
+
+test "lift is withheld at just the angles where the two figures disagree" with scenarios {
+  with_tool(() => {
+    outcome = run_command("-t 0 -c 4 --chord 180 -a 0 -a 5")
+    expect outcome.exit_code == 4
+    expect outcome.stderr == "wing: lift is withheld where pressure and circulation disagree\n"
+    expect lift_row(outcome.stdout, "0") == "0 0.503 5.54"
+    expect lift_row(outcome.stdout, "5") == "5 withheld withheld"
+    expect outcome.stdout.contains("Where it's withheld") and outcome.stdout.contains(caution)
+  })
+}
+
+test "an impossible shape is called so, and the nearest is offered" with scenarios {
+  with_tool(() => {
+    outcome = run_command("-t 40 -c 60 --chord 100")
+    expect outcome.exit_code == 1
+    expect outcome.stderr.starts_with(
+      "wing: no circle gives a section 40.00% thick with 60.00% camber."
+    )
+    expect outcome.stderr.contains("The nearest found is 37.13% thick with 44.51% camber.")
+    expect outcome.stdout.starts_with("The nearest wing section found")
+    expect outcome.stdout.contains(caution)
+  })
+}
+
+test "a number that's out of range is refused" with scenarios {
+  (arguments, problem) = each(
+    ("-t -1 -c 4 --chord 180", "--thickness: has to be from 0 to 100 percent"),
+    ("-t nan -c 4 --chord 180", "--thickness has to be a number, such as 0.5 or 1e-8"),
+    ("-t 12 -c 101 --chord 180", "--camber: has to be from -100 to 100 percent"),
+    ("-t 12 -c 4 --chord 0.18", "--chord: has to be from 1 to 10000 millimeters"),
+    ("-t 12 -c 4 --chord 180.0001", "--chord has to be a number with at most 3 decimal places"),
+    ("-t 12 -c 4 --chord 180 -a 91", "--angle: has to be from -90 to 90 degrees"),
+    (
+      "-t 12 -c 4 --chord 180 --speed 0",
+      "--speed: has to be above 0 and at most 100 meters per second",
+    ),
+    ("-t 12 -c 4", "--chord is needed"),
+  )
+  with_tool(() => {
+    expect run_command(arguments)
+      == CommandResult { exit_code: 2, stderr: "wing: {problem} (see --help)\n" }
+  })
+}
