@@ -1,0 +1,64 @@
+// Spreads a drawing over sheets of paper, so that it never has to be shrunk to fit. All lengths are
+// in micrometers, and y goes up the page.
+
+// The sheets are sideways.
+pub table Paper | width: Int | height: Int {
+  a4            | 297_000    | 210_000
+  letter        | 279_400    | 215_900
+}
+
+// The part of a sheet that shows the drawing. It's the same on each paper, and leaves room for a
+// heading above it and a ruler below.
+pub const window_left = 20_000
+pub const window_bottom = 25_000
+pub const window_width = 245_000
+pub const window_height = 155_000
+
+// Most printers can't reach the outer 10 mm of a sheet.
+claim every paper: Paper {
+  window_left >= 10_000
+    and window_left + window_width <= paper.width - 10_000
+    and window_bottom >= 10_000
+    and window_bottom + window_height <= paper.height - 10_000
+}
+
+// Neighboring windows both show a strip this wide, for lining them up.
+pub const overlap = 15_000
+
+// No line comes nearer than this to the edge of all the windows that show it.
+pub const clearance = 5_000
+
+// The places from `low` to `high`, along one axis.
+pub data Span { low: Int, high: Int } where -100_000_000 <= low <= high <= 100_000_000
+
+// Returns where each window starts, along one axis, with the span in the middle of them.
+pub fn window_starts(span: Span, window: Int) -> List<Int> {
+  require 100_000 <= window <= 1_000_000
+
+  claim every at in span.low..=span.high {
+    any start in result { start + clearance <= at <= start + window - clearance }
+  }
+
+  claim every index in 1..result.size { result[index] == result[index - 1] + window - overlap }
+
+  step = window - overlap
+  needed = span.high - span.low + 2 * clearance
+  count = max((needed - overlap).ceil_div(step), 1)
+  spare = count * step + overlap - needed
+  first = span.low - clearance - spare / 2
+  starts = List.filled_by(count, index => first + index * step)
+
+  // A place is shown by the last window that starts far enough before it.
+  prove every at in span.low..=span.high {
+    any start in starts { start + clearance <= at <= start + window - clearance }
+  } by {
+    spec index = min((at - first - clearance) / step, count - 1)
+    prove starts[index] + clearance <= at <= starts[index] + window - clearance
+  }
+
+  starts
+}
+
+expect window_starts(Span { low: 0, high: 235_000 }, 245_000) == [-5_000]
+expect window_starts(Span { low: 0, high: 235_002 }, 245_000) == [-119_999, 110_001]
+expect window_starts(Span { low: 0, high: 0 }, 155_000) == [-77_500]
