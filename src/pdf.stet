@@ -1,0 +1,88 @@
+// Writes just enough of PDF for line drawings with labels. Lengths come in as micrometers, and are
+// written as exact millimeters, with y going up the page.
+import ./rib { Millimeters, Spot }
+
+// PDF's unit is 1/72 of an inch. This is the only scale in a document.
+const points_per_millimeter = 72.0 / 25.4
+
+// Widths and dashes are in millimeters.
+pub table Pen | settings: Str {
+  cut         | "0 G 0.2 w [] 0 d"
+  guide       | "0.5 G 0.15 w [] 0 d"
+  dashed      | "0.5 G 0.15 w [3 1.5] 0 d"
+}
+
+pub type Drawing { commands: Text }
+
+// The joins are round, since a pointed one would reach past a sharp trailing edge.
+pub fn Drawing.new() -> Drawing { Drawing { commands: "1 j\n" } }
+
+pub fn Drawing.line(edit self, pen: Pen, spots: [Spot]) {
+  @commands.add("{pen.settings}\n")
+  for at, spot in spots {
+    @commands.add("{place(spot)} {if at == 0 { "m" } else { "l" }}\n")
+  }
+
+  @commands.add("S\n")
+}
+
+pub fn Drawing.label(edit self, at: Spot, height: Int, text: Str) {
+  require text.is_ascii()
+
+  escaped = text.replace(`\`, `\\`).replace("(", `\(`).replace(")", `\)`)
+  @commands.add("BT /Sans {millimeters(height)} Tf {place(at)} Td ({escaped}) Tj ET\n")
+}
+
+// Shows the part of the document's figure whose lower left corner is `from`, in a window of the
+// page whose lower left corner is `at`.
+pub fn Drawing.show_figure(edit self, from: Spot, at: Spot, size: Spot) {
+  shift = Spot { x: at.x - from.x, y: at.y - from.y }
+  @commands.add("q {place(at)} {place(size)} re W n 1 0 0 1 {place(shift)} cm /Figure Do Q\n")
+}
+
+// The figure is stored once, however many pages show it, and stays within `reach` of its origin.
+pub fn document(page_size: Spot, figure: Drawing, reach: Int, pages: [Drawing]) -> Text {
+  first_page = 5
+  kids = List.filled_by(pages.size, at => "{first_page + 2 * at} 0 R").join(" ")
+  bounds = "{place(Spot { x: -reach, y: -reach })} {place(Spot { x: reach, y: reach })}"
+  var objects: List<Text> = [
+    "<< /Type /Catalog /Pages 2 0 R /ViewerPreferences << /PrintScaling /None >> >>",
+    "<< /Type /Pages /Count {pages.size} /Kids [{kids}] >>",
+    "<< /Type /Font /Subtype /Type1 /BaseFont /Helvetica /Encoding /WinAnsiEncoding >>",
+    stream("/Type /XObject /Subtype /Form /BBox [{bounds}] /Resources << >> ", figure.commands),
+  ]
+
+  scale = points_per_millimeter.to_fixed(9)
+  media_box = "/MediaBox [0 0 {points(page_size.x)} {points(page_size.y)}]"
+  resources = "/Resources << /Font << /Sans 3 0 R >> /XObject << /Figure 4 0 R >> >>"
+  for at, page in pages {
+    contents = "/Contents {first_page + 2 * at + 1} 0 R"
+    objects.push("<< /Type /Page /Parent 2 0 R {media_box} {resources} {contents} >>")
+    objects.push(stream("", "{scale} 0 0 {scale} 0 0 cm\n{page.commands}"))
+  }
+
+  file_of(objects)
+}
+
+// The objects are numbered from 1, and the first is the catalog.
+fn file_of(objects: [Text]) -> Text {
+  var file = "%PDF-1.6\n", index = "xref\n0 {objects.size + 1}\n0000000000 65535 f \n"
+  for at, object in objects {
+    index.add("{file.size.zero_pad(10)} 00000 n \n")
+    file.add("{at + 1} 0 obj\n{object}\nendobj\n")
+  }
+
+  trailer = "trailer\n<< /Size {objects.size + 1} /Root 1 0 R >>\nstartxref\n{file.size}\n%%EOF\n"
+  file + index + trailer
+}
+
+fn stream(entries: Str, content: Str) -> Text {
+  "<< {entries}/Length {content.size} >>\nstream\n{content}\nendstream"
+}
+
+fn place(spot: Spot) -> Text { "{millimeters(spot.x)} {millimeters(spot.y)}" }
+fn millimeters(micrometers: Int) -> Text { Millimeters.units(micrometers).text() }
+
+fn points(micrometers: Int) -> Text {
+  (F64(micrometers) / 1000.0 * points_per_millimeter).to_fixed(3)
+}
