@@ -26,8 +26,9 @@ pub fn Drawing.line(edit self, pen: Pen, spots: [Spot]) {
   @commands.add("S\n")
 }
 
+// allow(slow-guard): escaping the text goes through it anyway.
 pub fn Drawing.label(edit self, at: Spot, height: Int, text: Str) {
-  require text.is_ascii()
+  require text.is_ascii()  // The font doesn't read UTF-8.
 
   escaped = text.replace(`\`, `\\`).replace("(", `\(`).replace(")", `\)`)
   @commands.add("BT /Sans {millimeters(height)} Tf {place(at)} Td ({escaped}) Tj ET\n")

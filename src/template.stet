@@ -1,0 +1,119 @@
+// Draws a rib at full size, on as many sheets as it takes.
+import ./figures
+import ./pdf { Drawing }
+import ./rib { Rib, Spot }
+import ./search { Fit }
+import ./sheets { Paper, Span, clearance, window_bottom, window_height, window_left, window_width }
+
+const ruler_length = 100_000
+const window_size = Spot { x: window_width, y: window_height }
+const window_corner = Spot { x: window_left, y: window_bottom }
+
+// There's a sheet for each pair of a left and a bottom, which give its window's corner on the rib.
+data Layout { lefts: List<Int>, bottoms: List<Int> }
+
+pub data Template { file: Text, sheet_count: Int }
+
+pub fn draw(fit: Fit, chord: rib.Chord, paper: Paper) -> Template {
+  outline = Rib.of(fit.section, chord)
+  layout = lay_out(outline)
+  title = "Wing rib: {figures.length(chord)} chord, {figures.describe(fit.found)}"
+    + if fit.is_close() { "" } else { " (the nearest found, NOT the shape asked for)" }
+
+  var pages = List<Drawing>()
+  for row in 0..layout.bottoms.size {
+    for column in 0..layout.lefts.size { pages.push(sheet(layout, row, column, title)) }
+  }
+
+  page_size = Spot { x: paper.width, y: paper.height }
+  file = pdf.document(page_size, figure(outline), chord.units + clearance, pages)
+  Template { file, sheet_count: pages.size }
+}
+
+fn lay_out(outline: Rib) -> Layout {
+  claim every spot in outline.upper + outline.lower { is_shown(spot, result) }
+
+  heights = (outline.upper + outline.lower).map(spot => spot.y)
+  low = heights.min() else panic("a rib has points")
+  high = heights.max() else panic("a rib has points")
+  Layout {
+    lefts: sheets.window_starts(Span { low: 0, high: outline.chord.units }, window_width),
+    bottoms: sheets.window_starts(Span { low, high }, window_height),
+  }
+}
+
+spec fn is_shown(spot: Spot, layout: Layout) -> Bool {
+  (any left in layout.lefts { left < spot.x < left + window_width })
+    and (any bottom in layout.bottoms { bottom < spot.y < bottom + window_height })
+}
+
+// The line to cut, over the chord line, which has a tick at each tenth for placing spars.
+fn figure(outline: Rib) -> Drawing {
+  var drawing = Drawing.new()
+  length = outline.chord.units
+  drawing.line(:dashed, [Spot { x: 0, y: 0 }, Spot { x: length, y: 0 }])
+  for tenth in 1..10 {
+    x = length * tenth / 10
+    drawing.line(:guide, [Spot { x, y: -1_000 }, Spot { x, y: 1_000 }])
+  }
+
+  drawing.line(:cut, outline.upper + outline.lower.reversed()[1..])
+  drawing
+}
+
+// Rows count from the top, as the sheets will lie on a table.
+fn sheet(layout: Layout, row: Int, column: Int, title: Str) -> Drawing {
+  rows = layout.bottoms.size
+  columns = layout.lefts.size
+  var page = Drawing.new()
+  from = Spot { x: layout.lefts[column], y: layout.bottoms[rows - 1 - row] }
+  page.show_figure(from, window_corner, window_size)
+  page.label(on_window(0, window_height + 12_000), 4_000, title)
+  page.label(
+    on_window(0, window_height + 7_000),
+    3_000,
+    "Print at actual size (100%), and check both rulers. Cut along the middle of the black line.",
+  )
+  draw_rulers(edit page)
+  if rows * columns > 1 {
+    page.label(
+      on_window(0, window_height + 2_500),
+      3_000,
+      "Row {row + 1} of {rows}, column {column + 1} of {columns}. "
+        + "Trim to the frame, and overlap the sheets so that their crosses meet.",
+    )
+    draw_joining_marks(edit page)
+  }
+
+  page
+}
+
+// A place on the page, measured from the window's lower left corner.
+fn on_window(x: Int, y: Int) -> Spot { Spot { x: window_left + x, y: window_bottom + y } }
+
+// There's one each way, because a printer may stretch a page along its feed alone.
+fn draw_rulers(edit page: Drawing) {
+  page.line(:guide, [on_window(0, -8_000), on_window(ruler_length, -8_000)])
+  page.line(:guide, [on_window(-8_000, 0), on_window(-8_000, ruler_length)])
+  for at in 0..=ruler_length by 10_000 {
+    tip = if at % 50_000 == 0 { -4_000 } else { -6_000 }
+    page.line(:guide, [on_window(at, -8_000), on_window(at, tip)])
+    page.line(:guide, [on_window(-8_000, at), on_window(tip, at)])
+  }
+
+  caption = "Each ruler must measure {ruler_length / 1_000} mm."
+  page.label(on_window(ruler_length + 4_000, -8_000), 3_000, caption)
+}
+
+// The crosses are in the middle of the strips that neighbors share, so each has a twin there.
+fn draw_joining_marks(edit page: Drawing) {
+  corners = [(0, 0), (window_width, 0), (window_width, window_height), (0, window_height), (0, 0)]
+  page.line(:guide, corners.map(((x, y)) => on_window(x, y)))
+  inset = sheets.overlap / 2
+  for x in [inset, window_width - inset] {
+    for y in [inset, window_height - inset] {
+      page.line(:guide, [on_window(x - 4_000, y), on_window(x + 4_000, y)])
+      page.line(:guide, [on_window(x, y - 4_000), on_window(x, y + 4_000)])
+    }
+  }
+}

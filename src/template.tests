@@ -1,0 +1,61 @@
+import ./section { Shape }
+
+fn usual_fit() -> Fit { search.nearest(Shape { thickness: 0.12, camber: 0.04 }) }
+
+// Reads back the places on the line that's drawn with the cutting pen, in millimeters.
+fn cut_line(file: Str) -> List<(F64, F64)> {
+  (_, some(rest)) = file.cut_text("{pdf.Pen.cut.settings}\n") else panic("there's no line to cut")
+  rest.cut_text("\nS\n").0.lines().map(line => {
+    [x, y] = line.words().filter_map(word => word.to_float()) else panic("that isn't a place")
+    (x, y)
+  })
+}
+
+test "the line to cut is closed, and has the chord, thickness and camber that were asked for" {
+  chord = each(rib.Chord.of(20), rib.Chord.of(180.975), rib.Chord.of(10_000)) else panic("in range")
+  length = F64(chord.units) / 1000.0
+  line = cut_line(draw(usual_fit(), chord, :a4).file)
+  expect line.first() == (0.0, 0.0) and line.last() == (0.0, 0.0)
+  expect line.map(place => place.0).min() == 0.0
+  expect line.map(place => place.0).max() == length
+
+  // Sets each point of the top against the piece of the underside that's below it.
+  var thickness = 0.0, camber = 0.0
+  for (x, top) in line[..line.size / 2] {
+    for at in line.size / 2..line.size - 1 {
+      (right, right_y) = line[at]
+      (left, left_y) = line[at + 1]
+      if not (left <= x < right) { continue }
+      bottom = left_y + (right_y - left_y) * (x - left) / (right - left)
+      thickness = max(thickness, top - bottom)
+      camber = max(camber, (top + bottom) / 2.0)
+    }
+  }
+
+  expect thickness.is_near(0.12 * length, 0.002 + 1e-5 * length)
+  expect camber.is_near(0.04 * length, 0.002 + 1e-5 * length)
+}
+
+test "a rib takes more sheets when it outgrows one, and is never shrunk" {
+  fit = usual_fit()
+  expect draw(fit, 235, :a4).sheet_count == 1
+  expect draw(fit, 235.001, :a4).sheet_count == 2
+  expect draw(fit, 1_500, :letter).sheet_count == 7 * 2
+}
+
+test "the sheets run from the top left, and each shows the next part of the rib" {
+  layout = Layout { lefts: [-5_000, 225_000], bottoms: [-100_000, 40_000] }
+  shifts = [(0, 0, "25.000 -15.000"), (0, 1, "-205.000 -15.000"), (1, 0, "25.000 125.000")]
+  for (row, column, shift) in shifts {
+    file = pdf.document(window_size, Drawing.new(), 1, [sheet(layout, row, column, "")])
+    expect file.contains("20.000 25.000 245.000 155.000 re W n 1 0 0 1 {shift} cm")
+    expect file.contains("Row {row + 1} of 2, column {column + 1} of 2.")
+  }
+}
+
+test "a template says what it is, and warns if that isn't what was asked for" {
+  expect draw(usual_fit(), 180, :a4).file
+    .contains("(Wing rib: 180 mm chord, 12.00% thick with 4.00% camber)")
+  expect draw(search.nearest(Shape { thickness: 0.4, camber: 0.6 }), 180, :a4).file
+    .contains(`37.13% thick with 44.51% camber \(the nearest found, NOT the shape asked for\)`)
+}
