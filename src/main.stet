@@ -1,4 +1,4 @@
-// Finds a wing section for a model glider, and prints its ideal lift.
+// Finds a wing section for a model glider, prints its ideal lift and saves a rib template.
 import cli
 import io
 import system
@@ -8,15 +8,20 @@ import ./lift { Degrees, Wing }
 import ./report { Report, Row, Speed }
 import ./rib { Chord }
 import ./search { Fit }
-import ./section { Shape }
+import ./section { Section, Shape }
+import ./sheets { Paper }
+import ./template
 
-// Finds a Joukowski wing section for a model glider, and estimates its ideal lift.
+// Finds a Joukowski wing section for a model glider, estimates its ideal lift and draws a rib.
 data Options {
   thickness: Thickness,   // greatest thickness, as a percentage of the chord
   camber: Camber,         // greatest camber, as a percentage of the chord
   chord: Chord,           // from the nose to the trailing edge, in millimeters
   angles: List<Degrees>,  // an angle of attack for the table, in place of -4, -2 ... 10
   speed: Speed = 10.0,    // airspeed, in meters per second
+  out: cli.File?,         // where to save the template, in place of rib.pdf
+  paper: Paper = :a4,     // the paper to print it on
+  accept_nearest: Bool,   // if no circle gives this shape, draw the nearest one
 }
 
 Options is cli.Cli {
@@ -24,7 +29,9 @@ Options is cli.Cli {
   camber as "-c --camber PERCENT",
   chord as "--chord MM",
   angles as "-a --angle DEGREES",
-  speed as "--speed M/S"
+  speed as "--speed M/S",
+  out as "-o --out FILE",
+  paper as "--paper"
 }
 
 type Thickness = F64 where 0.0 <= it <= 100.0, "has to be from 0 to 100 percent"
@@ -58,22 +65,47 @@ fn analyze(options: Options) -> Report {
 }
 
 fn no_close_shape(fit: Fit) -> Text {
-  "no circle gives a section {figures.describe(fit.wanted)}. The nearest found is "
-    + "{figures.describe(fit.found)}."
+  "no circle gives a section {figures.describe(fit.wanted)}. "
+    + "The nearest found is {figures.describe(fit.found)}. "
+    + "No template was written. To draw that one, add --accept-nearest."
+}
+
+// Returns a line that says what was saved.
+fn save_template(fit: Fit, options: Options) -> Text {
+  drawn = template.draw(fit, options.chord, options.paper)
+  path: Path = if options.out is some(file) { file.path() } else { "rib.pdf" }
+  io.save(path, drawn.file)
+  "The template is in {options.out?.text() else "rib.pdf"}, on "
+    + "{drawn.sheet_count.with_noun("sheet", "sheets")} of {options.paper.title} paper. "
+    + "Print it at actual size."
 }
 
 fn run(options: Options) -> u8 {
+  // Nobody gets a template of another size or shape without asking for it.
+  claim before template.draw(fit, chord, _) {
+    chord == options.chord and (options.accept_nearest or is_as_asked(fit.section.shape(), options))
+  }
+
+  claim before template.draw(fit, _, _) { Section.confirm_round_trip(fit.section) returned _ }
+  claim before io.save(_, _) { template.draw returned _ }
+
   findings = analyze(options)
   io.write_stdout(findings.text())
-  if not findings.fit.is_close() {
+  if not findings.fit.is_close() and not options.accept_nearest {
     return complain(:no_close_shape, no_close_shape(findings.fit))
   }
 
+  io.write_stdout("\n{save_template(findings.fit, options)}\n")
   if not findings.has_all_lift() {
     return complain(:lift_withheld, "lift is withheld where pressure and circulation disagree")
   }
 
   0
+}
+
+spec fn is_as_asked(shape: Shape, options: Options) -> Bool {
+  (shape.thickness - options.thickness / 100.0).abs() <= 0.0002
+    and (shape.camber - options.camber / 100.0).abs() <= 0.0002
 }
 
 fn main() -> u8 {

@@ -1,7 +1,10 @@
 // These tests run the real main, and the real C library, on a simulated machine.
-import server/scenarios { CommandResult, run_command }
+import server/scenarios { CommandResult, check_all_or_nothing, read_file, run_command, write_file }
+import ./complex { Libm }
 
 fn with_tool(scene: fn()) { scenarios.run(main, autostart: false, scene) }
+
+fn saved(path: Str) -> Text { read_file(path) else panic("there's no such file") }
 
 const caution = "ideal flow, which leaves out drag and stall"
 
@@ -35,9 +38,12 @@ test "a usual section's report" with scenarios {
     drag and lifts less than this, more so if it's small and slow or has short wings.
     It also stalls, often at about 10 degrees, where this table just keeps rising.
 
+    The template is in rib.pdf, on 1 sheet of A4 paper. Print it at actual size.
+
     """
   with_tool(() => {
     expect run_command("-t 12 -c 4 --chord 180") == CommandResult { stdout: expected }
+    expect saved("rib.pdf").contains("\n180.000 0.000 l\n")
   })
 }
 
@@ -70,6 +76,7 @@ test "lift is withheld at just the angles where the two figures disagree" with s
     expect lift_row(outcome.stdout, "0") == "0 0.503 5.54"
     expect lift_row(outcome.stdout, "5") == "5 withheld withheld"
     expect outcome.stdout.contains("Where it's withheld") and outcome.stdout.contains(caution)
+    expect read_file("rib.pdf") is not none
   })
 }
 
@@ -83,6 +90,8 @@ test "an impossible shape is called so, and the nearest is offered" with scenari
     expect outcome.stderr.contains("The nearest found is 37.13% thick with 44.51% camber.")
     expect outcome.stdout.starts_with("The nearest wing section found")
     expect outcome.stdout.contains(caution)
+    expect outcome.stderr.ends_with("To draw that one, add --accept-nearest.\n")
+    expect read_file("rib.pdf") is none
   })
 }
 
@@ -103,5 +112,55 @@ test "a number that's out of range is refused" with scenarios {
   with_tool(() => {
     expect run_command(arguments)
       == CommandResult { exit_code: 2, stderr: "wing: {problem} (see --help)\n" }
+  })
+}
+
+test "the nearest shape is drawn for someone who accepts it" with scenarios {
+  with_tool(() => {
+    outcome = run_command("-t 40 -c 60 --chord 100 --accept-nearest")
+    expect outcome.exit_code == 0
+    expect outcome.stdout.starts_with("The nearest wing section found")
+    expect saved("rib.pdf").contains("NOT the shape asked for")
+  })
+}
+
+test "a shape that's only just out of reach isn't drawn" with scenarios {
+  with_tool(() => {
+    expect run_command("-t 37.1 -c 44.6 --chord 100").exit_code == 1
+    expect read_file("rib.pdf") is none
+  })
+}
+
+test "the file and the paper can be chosen" with scenarios {
+  with_tool(() => {
+    outcome = run_command("-t 9 -c 2 --chord 304.8 --paper letter -o root.pdf")
+    expect outcome.stdout.contains("The template is in root.pdf, on 2 sheets of Letter paper.")
+    expect saved("root.pdf").contains("/MediaBox [0 0 792.000 612.000]")
+    expect read_file("rib.pdf") is none
+  })
+}
+
+test "a template that can't be saved is reported" with scenarios {
+  with_tool(() => {
+    outcome = run_command("-t 9 -c 2 --chord 100 -o missing/rib.pdf")
+    expect outcome.exit_code == 3
+    expect outcome.stderr == "wing: \"missing/rib.pdf\": no such file or folder\n"
+    expect not outcome.stdout.contains("The template is in")
+  })
+}
+
+test "a point that strays stops the report and the template" with scenarios {
+  with_tool(() => {
+    Libm.csqrt.answer_next(List.filled(511, complex.one))
+    outcome = run_command("-t 9 -c 2 --chord 100")
+    expect outcome.exit_code == 5 and outcome.stdout == ""
+    expect read_file("rib.pdf") is none
+  })
+}
+
+test "whatever fails, there's the old template or the new one, and never a part" with scenarios {
+  with_tool(() => {
+    write_file("rib.pdf", "an older template")
+    check_all_or_nothing("-t 9 -c 0 --chord 100 -a 0")
   })
 }

@@ -2,9 +2,9 @@
 // in micrometers, and y goes up the page.
 
 // The sheets are sideways.
-pub table Paper | width: Int | height: Int {
-  a4            | 297_000    | 210_000
-  letter        | 279_400    | 215_900
+pub table Paper | width: Int | height: Int | title: Str {
+  a4            | 297_000    | 210_000     | "A4"
+  letter        | 279_400    | 215_900     | "Letter"
 }
 
 // The part of a sheet that shows the drawing. It's the same on each paper, and leaves room for a
