@@ -6,6 +6,7 @@ fn with_tool(scene: fn()) { scenarios.run(main, autostart: false, scene) }
 
 fn saved(path: Str) -> Text { read_file(path) else panic("there's no such file") }
 
+const not_close = "No circle gives a close enough shape.\nThe nearest wing section found"
 const caution = "ideal flow, which leaves out drag and stall"
 
 test "a usual section's report" with scenarios {
@@ -88,7 +89,7 @@ test "an impossible shape is called so, and the nearest is offered" with scenari
       "wing: no circle gives a section 40.00% thick with 60.00% camber."
     )
     expect outcome.stderr.contains("The nearest found is 37.13% thick with 44.51% camber.")
-    expect outcome.stdout.starts_with("The nearest wing section found")
+    expect outcome.stdout.starts_with(not_close)
     expect outcome.stdout.contains(caution)
     expect outcome.stderr.ends_with("To draw that one, add --accept-nearest.\n")
     expect read_file("rib.pdf") is none
@@ -119,7 +120,7 @@ test "the nearest shape is drawn for someone who accepts it" with scenarios {
   with_tool(() => {
     outcome = run_command("-t 40 -c 60 --chord 100 --accept-nearest")
     expect outcome.exit_code == 0
-    expect outcome.stdout.starts_with("The nearest wing section found")
+    expect outcome.stdout.starts_with(not_close)
     expect saved("rib.pdf").contains("NOT the shape asked for")
   })
 }

@@ -27,7 +27,12 @@ pub fn Report.text(self) -> Text { "{@about_section()}\n{@about_lift()}\n{cautio
 
 fn Report.about_section(self) -> Text {
   Fit { wanted, found, section } = @fit
-  heading = if @fit.is_close() { "Wing section" } else { "The nearest wing section found" }
+  heading = if @fit.is_close() {
+    "Wing section"
+  } else {
+    "No circle gives a close enough shape.\nThe nearest wing section found"
+  }
+
   sizes = unicode.format_table(
     [
       ["", "Asked for", "Found", "On the rib"],
