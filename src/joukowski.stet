@@ -37,26 +37,21 @@ pub fn Circle.from_wing(self, points: [Complex]) -> List<Complex> {
   })
 }
 
-// Maps points of the circle to the wing and back again, and returns the farthest that any landed
-// from its start.
-pub fn Circle.confirm_round_trip(self, starts: [Complex]) -> F64 {
-  largest_miss(starts, @from_wing(starts.map(w => to_wing(w))))
+// Maps points of the circle to the wing and back again, and fails unless they all return.
+pub fn Circle.confirm_round_trip(self, starts: [Complex]) {
+  confirm_returns(starts, @from_wing(starts.map(w => to_wing(w))))
 }
 
-fn largest_miss(starts: [Complex], returns: [Complex]) -> F64 {
+fn confirm_returns(starts: [Complex], returns: [Complex]) {
   require starts.size == returns.size
 
   claim succeeds
     == every at in 0..starts.size { (returns[at] - starts[at]).abs() <= return_tolerance }
 
-  var largest = 0.0
   for at, start in starts {
     miss = (returns[at] - start).abs()
 
     // Written this way round, the test also refuses a NaN.
     if not (miss <= return_tolerance) { fail Strayed { start, back: returns[at] } }
-    largest = max(largest, miss)
   }
-
-  largest
 }

@@ -23,7 +23,11 @@ test "points lie on the circle, and go over the top first" {
 
 test "every point returns to where it started" (left: Left, up: Up) {
   circle = Circle { center: Complex { re: -left, im: up } }
-  expect circle.confirm_round_trip(all_the_way_round(circle)) <= 1e-6
+  starts = all_the_way_round(circle)
+  circle.confirm_round_trip(starts)
+  for at, back in circle.from_wing(starts.map(w => to_wing(w))) {
+    expect (back - starts[at]).abs() <= 1e-6
+  }
 }
 
 test "the underside of a cambered wing returns to inside the unit circle" {

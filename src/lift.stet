@@ -5,7 +5,7 @@ import ./complex { Complex, one }
 import ./joukowski { Circle }
 import ./section { Section }
 
-// This is enough to catch the suction at the nose of any section over about 0.2% thick.
+// This is enough to catch the suction at the nose of a usual section, down to about 0.2% thick.
 const panel_count = 8192
 
 pub const tolerance = 0.0005
@@ -27,7 +27,7 @@ pub fn Lift.coefficient(self) -> F64? {
   if @disagreement() <= tolerance { @from_pressure } else { none }
 }
 
-pub fn Lift.disagreement(self) -> F64 { (@from_pressure - @from_circulation).abs() }
+fn Lift.disagreement(self) -> F64 { (@from_pressure - @from_circulation).abs() }
 
 // A short piece of the outline. `span` goes along it counterclockwise, and `on_circle` is where its
 // middle maps back to.
@@ -44,7 +44,7 @@ pub fn Wing.of(section: Section) -> Wing {
   circle = section.circle
   starts =
     circle.points_at(List.filled_by(2 * panel_count + 1, at => pi * F64(at) / F64(panel_count)))
-  _ = circle.confirm_round_trip(starts)
+  circle.confirm_round_trip(starts)
 
   outline = starts.map(w => joukowski.to_wing(w))
   middles = circle.from_wing(List.filled_by(panel_count, at => outline[2 * at + 1]))

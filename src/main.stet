@@ -57,7 +57,7 @@ fn analyze(options: Options) -> Report {
     camber: options.camber / 100.0,
   })
 
-  _ = fit.section.confirm_round_trip()
+  fit.section.confirm_round_trip()
   wing = Wing.of(fit.section)
   angles = if options.angles.is_empty() { usual_angles } else { options.angles }
   rows = angles.map(angle => Row { angle, lift: wing.lift_at(angle) })

@@ -3,7 +3,8 @@ import math { tau }
 import ./complex { Complex, one, two }
 import ./joukowski { Circle }
 
-// With this many straight pieces on a surface, none is more than 0.002% of the chord off the curve.
+// With this many straight pieces on a surface, a usual section is within about 0.002% of the chord
+// of its true curve.
 const pieces_per_surface = 256
 
 // Both are fractions of the chord. The camber is negative if the section bows downward.
@@ -38,9 +39,8 @@ pub fn Section.of(circle: Circle) -> Section? {
   Section { circle, nose_angle, chord: two - nose, upper, lower }
 }
 
-// Confirms that every point of the outline maps back to where it started on the circle, and returns
-// the farthest that any landed from its start.
-pub fn Section.confirm_round_trip(self) -> F64 {
+// Confirms that every point of the outline maps back to where it started on the circle.
+pub fn Section.confirm_round_trip(self) {
   angles = angles_between(@nose_angle, 0.0) + [@nose_angle] + angles_between(@nose_angle, tau)
   @circle.confirm_round_trip(@circle.points_at(angles))
 }

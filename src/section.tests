@@ -40,7 +40,15 @@ test "a circle's mirror image has the opposite camber" (left: Left, up: Up) {
 }
 
 test "the outline maps back to the circle" (left: Left, up: Up) {
-  expect section_at(-left, up).confirm_round_trip() < 1e-9
+  section = section_at(-left, up)
+  section.confirm_round_trip()
+
+  // This goes back from the points that are drawn, and not from where they came from.
+  drawn = (section.upper.points + section.lower.points).filter(point => point.x < 1.0)
+  on_wing = drawn.map(point => two + section.chord * Complex { re: point.x - 1.0, im: point.y })
+  for w in section.circle.from_wing(on_wing) {
+    expect (w - section.circle.center).abs().is_near(section.circle.radius(), 1e-9)
+  }
 }
 
 test "an outline that hooks back is no section" {
