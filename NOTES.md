@@ -14,3 +14,18 @@
 4. I'm never shown a lift figure on which pressure and circulation disagree.
 5. Nothing is drawn or added up from a point that didn't map back to where it started on the circle.
 6. Every report reminds me that ideal flow leaves out drag and stall.
+
+## Other rules
+- The chord runs from the trailing edge to the point farthest from it. Thickness, camber and the
+  angle of attack are all measured from that line. Negative camber bows downward.
+- Thickness and camber are the greatest along the chord. Where they fall can't be chosen, and the
+  trailing edge is drawn as the mapping gives it, with no thickness.
+- "Nearest" weighs a miss in thickness and one in camber equally. An outline that hooks back under
+  itself doesn't count as a section.
+- The chord is from 1 to 10,000 mm, to at most three decimals. Thickness is from 0 to 100%, camber
+  from -100 to 100%, an angle from -90 to 90 degrees, and the speed above 0 and up to 100 m/s.
+- Lift in newtons is per meter of span, in air of 1.225 kg per cubic meter.
+- Lift is withheld angle by angle. That happens to sections under about 0.2% thick, or under about
+  1% when the camber nears 50%.
+- A template replaces any file of the same name. A run that draws none leaves an older one as it was.
+- A template of the nearest shape says so on every sheet.
