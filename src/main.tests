@@ -160,6 +160,7 @@ test "a point that strays stops the report and the template" with scenarios {
 }
 
 test "whatever fails, there's the old template or the new one, and never a part" with scenarios {
+  set_time_limit(120s)  // The search runs again for each fault.
   with_tool(() => {
     write_file("rib.pdf", "an older template")
     check_all_or_nothing("-t 9 -c 0 --chord 100 -a 0")
