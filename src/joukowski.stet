@@ -37,21 +37,52 @@ pub fn Circle.from_wing(self, points: [Complex]) -> List<Complex> {
   })
 }
 
-// Maps points of the circle to the wing and back again, and fails unless they all return.
-pub fn Circle.confirm_round_trip(self, starts: [Complex]) {
-  confirm_returns(starts, @from_wing(starts.map(w => to_wing(w))))
+// Points that went from a circle to the wing, and came back to where they started.
+pub type RoundTrip {
+  pub readonly starts: List<Complex>,
+  pub readonly on_wing: List<Complex>,
+  pub readonly ends: List<Complex>,
+}
+  claim are_mapped(@starts, @on_wing) and have_returned(@starts, @ends)
+
+spec fn are_mapped(starts: [Complex], on_wing: [Complex]) -> Bool {
+  on_wing.size == starts.size
+    and every at in 0..starts.size { identical(on_wing[at], to_wing(starts[at])) }
 }
 
-fn confirm_returns(starts: [Complex], returns: [Complex]) {
-  require starts.size == returns.size
+spec fn have_returned(starts: [Complex], ends: [Complex]) -> Bool {
+  ends.size == starts.size
+    and every at in 0..starts.size { (ends[at] - starts[at]).abs() <= 0.000001 }
+}
 
-  claim succeeds
-    == every at in 0..starts.size { (returns[at] - starts[at]).abs() <= return_tolerance }
+// Maps points of the circle to the wing and back again, and fails unless they all return.
+pub fn Circle.round_trip(self, take starts: List<Complex>) -> RoundTrip {
+  // The trip ends where the inverse mapping says, and only fails if a point strayed.
+  claim any Circle.from_wing(circle, on_wing) returned ends {
+    identical(circle, self)
+      and are_mapped(starts, on_wing)
+      and if succeeds {
+        identical(result.starts, starts) and identical(result.ends, ends)
+      } else {
+        not have_returned(starts, ends)
+      }
+  }
+
+  on_wing = starts.map(w => to_wing(w))
+  ends = @from_wing(on_wing)
+  confirm_returns(starts, ends)
+  RoundTrip { starts, on_wing, ends }
+}
+
+fn confirm_returns(starts: [Complex], ends: [Complex]) {
+  require starts.size == ends.size
+
+  claim succeeds == have_returned(starts, ends)
 
   for at, start in starts {
-    miss = (returns[at] - start).abs()
+    miss = (ends[at] - start).abs()
 
     // Written this way round, the test also refuses a NaN.
-    if not (miss <= return_tolerance) { fail Strayed { start, back: returns[at] } }
+    if not (miss <= return_tolerance) { fail Strayed { start, back: ends[at] } }
   }
 }

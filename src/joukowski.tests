@@ -24,7 +24,7 @@ test "points lie on the circle, and go over the top first" {
 test "every point returns to where it started" (left: Left, up: Up) {
   circle = Circle { center: Complex { re: -left, im: up } }
   starts = all_the_way_round(circle)
-  circle.confirm_round_trip(starts)
+  expect circle.round_trip(starts) succeeds
   for at, back in circle.from_wing(starts.map(w => to_wing(w))) {
     expect (back - starts[at]).abs() <= 1e-6
   }
@@ -42,10 +42,22 @@ test "a point far from the wing comes from far from the circle" {
 }
 
 test "a point on the other branch strays" {
-  expect cambered.confirm_round_trip([one * 0.5]) fails Strayed { start: one * 0.5, back: two }
+  expect cambered.round_trip([one * 0.5]) fails Strayed { start: one * 0.5, back: two }
 }
 
 test "a wrong root from the library is caught" {
   Libm.csqrt.answer_next([one * each(0.3, F64.nan(), F64.infinity())])
-  expect cambered.confirm_round_trip(cambered.points_at([1.0])) fails Strayed { .. }
+  expect cambered.round_trip(cambered.points_at([1.0])) fails Strayed { .. }
+}
+
+test "a point may miss its start by just under a millionth, but not by just over" {
+  starts = cambered.points_at([1.0])
+  root = starts[0] - one / starts[0]
+
+  // A root that's off by some amount moves the point by half of that.
+  direction = each(one, one * -1.0, complex.i, complex.i * -1.0)
+  Libm.csqrt.answer_next([root + direction * 1.98e-6])
+  expect cambered.round_trip(starts) succeeds
+  Libm.csqrt.answer_next([root + direction * 2.02e-6])
+  expect cambered.round_trip(starts) fails Strayed { .. }
 }

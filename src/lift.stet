@@ -2,7 +2,7 @@
 // pressure on its surface. All lifts here are coefficients, and the stream has a speed of 1.
 import math { pi, tau }
 import ./complex { Complex, one }
-import ./joukowski { Circle }
+import ./joukowski { Circle, RoundTrip }
 import ./section { Section }
 
 // This is enough to catch the suction at the nose of a usual section, down to about 0.2% thick.
@@ -37,22 +37,45 @@ data Panel { span: Complex, on_circle: Complex }
 pub type Wing { circle: Circle, chord: Complex, panels: List<Panel> }
 
 pub fn Wing.of(section: Section) -> Wing {
-  claim if succeeds { Circle.confirm_round_trip returned _ }
+  claim if succeeds {
+    identical(result.circle, section.circle)
+      and identical(result.chord, section.chord)
+      and any Circle.round_trip(circle, _) returned trip {
+        identical(circle, section.circle) and are_cut_from(result.panels, trip)
+      }
+  }
 
-  // The even points are the panels' ends, and the odd ones their middles. No middle is at the
-  // trailing edge, where the speed would come out as 0/0.
+  claim if fails { Circle.round_trip failed _ }
+
   circle = section.circle
-  starts =
-    circle.points_at(List.filled_by(2 * panel_count + 1, at => pi * F64(at) / F64(panel_count)))
-  circle.confirm_round_trip(starts)
+  angles = List.filled_by(2 * panel_count + 1, at => pi * F64(at) / F64(panel_count))
+  trip = circle.round_trip(circle.points_at(angles))
+  Wing { circle, chord: section.chord, panels: panels_along(trip) }
+}
 
-  outline = starts.map(w => joukowski.to_wing(w))
-  middles = circle.from_wing(List.filled_by(panel_count, at => outline[2 * at + 1]))
-  panels = List.filled_by(panel_count, at => {
-    Panel { span: outline[2 * at + 2] - outline[2 * at], on_circle: middles[at] }
+// The even points are the panels' ends, and the odd ones their middles. No middle is at the
+// trailing edge, where the speed would come out as 0/0.
+fn panels_along(trip: RoundTrip) -> List<Panel> {
+  require trip.starts.size == 2 * panel_count + 1
+
+  claim are_cut_from(result, trip)
+
+  List.filled_by(panel_count, at => {
+    Panel {
+      span: trip.on_wing[2 * at + 2] - trip.on_wing[2 * at],
+      on_circle: trip.ends[2 * at + 1],
+    }
   })
+}
 
-  Wing { circle, chord: section.chord, panels }
+// The panels lie end to end along the whole trip, and hold nothing that didn't come from it.
+spec fn are_cut_from(panels: [Panel], trip: RoundTrip) -> Bool {
+  panels.size == panel_count
+    and trip.starts.size == 2 * panel_count + 1
+    and every at, panel in panels {
+      identical(panel.span, trip.on_wing[2 * at + 2] - trip.on_wing[2 * at])
+        and identical(panel.on_circle, trip.ends[2 * at + 1])
+    }
 }
 
 pub fn Wing.lift_at(self, angle: Degrees) -> Lift {

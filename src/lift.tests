@@ -63,3 +63,12 @@ test "there's no wing if the library's roots are wrong" {
   Libm.csqrt.answer_next(List.filled(2 * panel_count + 1, one))
   expect wing_at(-0.1, 0.1) fails joukowski.Strayed { .. }
 }
+
+test "one wrong root is enough to stop a wing, at a panel's end or at its middle" {
+  _ = wing_at(-0.1, 0.1)
+  [call] = Libm.csqrt.calls else panic("a second inverse mapping would go unconfirmed")
+  var roots = copy call.result else panic("the call has returned")
+  roots[each(0, 1, panel_count, 2 * panel_count - 1, 2 * panel_count)] += one * 0.001
+  Libm.csqrt.answer_next(roots)
+  expect wing_at(-0.1, 0.1) fails joukowski.Strayed { .. }
+}

@@ -42,7 +42,7 @@ pub fn Section.of(circle: Circle) -> Section? {
 // Confirms that every point of the outline maps back to where it started on the circle.
 pub fn Section.confirm_round_trip(self) {
   angles = angles_between(@nose_angle, 0.0) + [@nose_angle] + angles_between(@nose_angle, tau)
-  @circle.confirm_round_trip(@circle.points_at(angles))
+  _ = @circle.round_trip(@circle.points_at(angles))
 }
 
 // Measures at right angles to the chord. The camber is that of the line midway between the
