@@ -152,7 +152,7 @@ test "a template that can't be saved is reported" with scenarios {
 
 test "a point that strays stops the report and the template" with scenarios {
   with_tool(() => {
-    Libm.csqrt.answer_next(List.filled(511, complex.one))
+    Libm.csqrt.answer_next(List.filled(257, complex.one))
     outcome = run_command("-t 9 -c 2 --chord 100")
     expect outcome.exit_code == 5 and outcome.stdout == ""
     expect read_file("rib.pdf") is none

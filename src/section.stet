@@ -14,15 +14,32 @@ pub data Shape { thickness: F64, camber: F64 }
 pub data Point { x: F64, y: F64 } where 0.0 <= x <= 1.0 and -1.0 <= y <= 1.0
 
 // The points run from the nose to the trailing edge, and never double back.
-pub type Surface { pub readonly points: List<Point> }
+pub type Surface {
+  pub readonly points: List<Point>,
+  // Where each of the points started on the circle.
+  starts: List<Complex>,
+}
   claim @points.size >= 2
   claim @points[0] == Point { x: 0.0, y: 0.0 }
   claim @points[@points.size - 1] == Point { x: 1.0, y: 0.0 }
+  claim are_placed(@points, @starts.map(w => joukowski.to_wing(w)))
+
+// The points are those of the wing's plane, turned and scaled so that the first is at 0 and the
+// last, which is the trailing edge, is at 1.
+spec fn are_placed(points: [Point], on_wing: [Complex]) -> Bool {
+  on_wing.size == points.size
+    and points.size >= 2
+    and on_wing[points.size - 1] == two
+    and every at in 1..points.size - 1 {
+      identical(
+        Complex { re: points[at].x, im: points[at].y },
+        (on_wing[at] - on_wing[0]) / (two - on_wing[0]),
+      )
+    }
+}
 
 pub type Section {
   pub readonly circle: Circle,
-  // How far round the circle the nose is. The nose is the point farthest from the trailing edge.
-  nose_angle: F64,
   // From the nose to the trailing edge, in the wing's plane. It's tilted if there's any camber.
   pub readonly chord: Complex,
   pub readonly upper: Surface,
@@ -32,17 +49,32 @@ pub type Section {
 // Returns none if the outline hooks back under itself, since it then has no one thickness at each
 // place along the chord, and is no wing.
 pub fn Section.of(circle: Circle) -> Section? {
+  claim if result is some(section) { identical(section.circle, circle) }
+
   nose_angle = find_nose_angle(circle)
-  nose = joukowski.to_wing(circle.points_at([nose_angle])[0])
-  upper = try Surface.of(circle.points_at(angles_between(nose_angle, 0.0)), nose)
-  lower = try Surface.of(circle.points_at(angles_between(nose_angle, tau)), nose)
-  Section { circle, nose_angle, chord: two - nose, upper, lower }
+  nose = circle.points_at([nose_angle])
+  upper = try Surface.of(nose + circle.points_at(angles_between(nose_angle, 0.0)) + [one])
+  lower = try Surface.of(nose + circle.points_at(angles_between(nose_angle, tau)) + [one])
+  Section { circle, chord: two - joukowski.to_wing(nose[0]), upper, lower }
 }
 
 // Confirms that every point of the outline maps back to where it started on the circle.
 pub fn Section.confirm_round_trip(self) {
-  angles = angles_between(@nose_angle, 0.0) + [@nose_angle] + angles_between(@nose_angle, tau)
-  _ = @circle.round_trip(@circle.points_at(angles))
+  claim if succeeds {
+    has_made_trip(@upper, @circle) and has_made_trip(@lower, @circle)
+  }
+
+  claim if fails { Circle.round_trip failed _ }
+
+  _ = @circle.round_trip(@upper.starts)
+  _ = @circle.round_trip(@lower.starts)
+}
+
+// The surface's own points, which are the ones that get drawn, went round this circle and back.
+pub spec fn has_made_trip(surface: Surface, circle: Circle) -> Bool {
+  any Circle.round_trip(used, _) returned trip {
+    identical(used, circle) and are_placed(surface.points, trip.on_wing)
+  }
 }
 
 // Measures at right angles to the chord. The camber is that of the line midway between the
@@ -60,8 +92,9 @@ fn Shape.include(edit self, top: F64, bottom: F64) {
   if middle.abs() > @camber.abs() { @camber = middle }
 }
 
-// Bisects for the angle at which the outline stops moving away from the trailing edge. Taking the
-// farthest sample instead would tilt the chord, and so spoil the camber.
+// The nose is the point farthest from the trailing edge, so this bisects for the angle at which the
+// outline stops moving away. Taking the farthest sample instead would tilt the chord, and so spoil
+// the camber.
 fn find_nose_angle(circle: Circle) -> F64 {
   // The steps halve each time, so one call to the C library gives all of their rotations.
   steps = List.filled_by(48, at => tau.ldexp(-1 - at))
@@ -87,10 +120,13 @@ fn angles_between(from: F64, to: F64) -> List<F64> {
   })
 }
 
-// Takes the circle's points for the part between the nose and the trailing edge.
-fn Surface.of(on_circle: [Complex], nose: Complex) -> Surface? {
+// Takes the circle's points, from the nose's to the trailing edge's.
+fn Surface.of(take starts: List<Complex>) -> Surface? {
+  proved require starts.size >= 2 and identical(starts[starts.size - 1], one)
+
+  nose = joukowski.to_wing(starts[0])
   var points: List<Point> = [Point { x: 0.0, y: 0.0 }], last_x = 0.0
-  for w in on_circle {
+  for w in starts[1..starts.size - 1] {
     Complex { re: x, im: y } = (joukowski.to_wing(w) - nose) / (two - nose)
     if not (last_x < x < 1.0 and -1.0 <= y <= 1.0) { return none }
     points.push(Point { x, y })
@@ -98,7 +134,7 @@ fn Surface.of(on_circle: [Complex], nose: Complex) -> Surface? {
   }
 
   points.push(Point { x: 1.0, y: 0.0 })
-  Surface { points }
+  Surface { points, starts }
 }
 
 fn Surface.height_at(self, x: F64) -> F64 {

@@ -1,3 +1,5 @@
+import ./complex { Libm }
+
 type Left = F64 where 0.0001 <= it <= 1.0
 type Up = F64 where -0.6 <= it <= 0.6
 
@@ -53,4 +55,16 @@ test "the outline maps back to the circle" (left: Left, up: Up) {
 
 test "an outline that hooks back is no section" {
   expect Section.of(Circle { center: Complex { re: -0.05, im: each(1.5, -1.5) } }) is none
+}
+
+test "one wrong root is enough to stop a section, on either surface and at either end" {
+  section = section_at(-0.1, 0.1)
+  section.confirm_round_trip()
+  var roots = Libm.csqrt.calls.map(call => call.result else panic("the call has returned"))
+  expect roots.map(list => list.size) == [section.upper.points.size, section.lower.points.size]
+
+  surface = each(0, 1)
+  roots[surface][each(0, 1, 128, 255, 256)] += one * 0.001
+  for answer in roots[..=surface] { Libm.csqrt.answer_next(answer) }
+  expect section.confirm_round_trip() fails joukowski.Strayed { .. }
 }
