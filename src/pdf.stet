@@ -12,33 +12,60 @@ pub table Pen | settings: Str {
   dashed      | "0.5 G 0.15 w [3 1.5] 0 d"
 }
 
-pub type Drawing { commands: Text }
+pub data Line { pen: Pen, spots: List<Spot> }
+pub data Label { at: Spot, height: Int, text: Text }
 
-// The joins are round, since a pointed one would reach past a sharp trailing edge.
-pub fn Drawing.new() -> Drawing { Drawing { commands: "1 j\n" } }
+// Shows the part of the document's figure whose lower left corner is `from`, in the part of the
+// page whose lower left corner is `at`.
+pub data Window { from: Spot, at: Spot, size: Spot }
 
-pub fn Drawing.line(edit self, pen: Pen, spots: [Spot]) {
-  @commands.add("{pen.settings}\n")
-  for at, spot in spots {
-    @commands.add("{place(spot)} {if at == 0 { "m" } else { "l" }}\n")
-  }
-
-  @commands.add("S\n")
+// It stays as plain values until it's written, so that claims can say what's on it.
+pub type Drawing {
+  pub readonly windows: List<Window>,
+  pub readonly lines: List<Line>,
+  pub readonly labels: List<Label>,
 }
 
-// allow(slow-guard): escaping the text goes through it anyway.
+pub fn Drawing.new() -> Drawing { Drawing { windows: [], lines: [], labels: [] } }
+
+pub fn Drawing.line(edit self, pen: Pen, take spots: List<Spot>) {
+  @lines.push(Line { pen, spots })
+}
+
+// allow(slow-guard): copying the text goes through it anyway.
 pub fn Drawing.label(edit self, at: Spot, height: Int, text: Str) {
   require text.is_ascii()  // The font doesn't read UTF-8.
 
-  escaped = text.replace(`\`, `\\`).replace("(", `\(`).replace(")", `\)`)
-  @commands.add("BT /Sans {millimeters(height)} Tf {place(at)} Td ({escaped}) Tj ET\n")
+  @labels.push(Label { at, height, text })
 }
 
-// Shows the part of the document's figure whose lower left corner is `from`, in a window of the
-// page whose lower left corner is `at`.
 pub fn Drawing.show_figure(edit self, from: Spot, at: Spot, size: Spot) {
-  shift = Spot { x: at.x - from.x, y: at.y - from.y }
-  @commands.add("q {place(at)} {place(size)} re W n 1 0 0 1 {place(shift)} cm /Figure Do Q\n")
+  @windows.push(Window { from, at, size })
+}
+
+fn Drawing.commands(self) -> Text {
+  // The joins are round, since a pointed one would reach past a sharp trailing edge.
+  var commands = "1 j\n"
+  for Window { from, at, size } in @windows {
+    shift = Spot { x: at.x - from.x, y: at.y - from.y }
+    commands.add("q {place(at)} {place(size)} re W n 1 0 0 1 {place(shift)} cm /Figure Do Q\n")
+  }
+
+  for line in @lines {
+    commands.add("{line.pen.settings}\n")
+    for at, spot in line.spots {
+      commands.add("{place(spot)} {if at == 0 { "m" } else { "l" }}\n")
+    }
+
+    commands.add("S\n")
+  }
+
+  for Label { at, height, text } in @labels {
+    escaped = text.replace(`\`, `\\`).replace("(", `\(`).replace(")", `\)`)
+    commands.add("BT /Sans {millimeters(height)} Tf {place(at)} Td ({escaped}) Tj ET\n")
+  }
+
+  commands
 }
 
 // The figure is stored once, however many pages show it, and stays within `reach` of its origin.
@@ -50,7 +77,7 @@ pub fn document(page_size: Spot, figure: Drawing, reach: Int, pages: [Drawing]) 
     "<< /Type /Catalog /Pages 2 0 R /ViewerPreferences << /PrintScaling /None >> >>",
     "<< /Type /Pages /Count {pages.size} /Kids [{kids}] >>",
     "<< /Type /Font /Subtype /Type1 /BaseFont /Helvetica /Encoding /WinAnsiEncoding >>",
-    stream("/Type /XObject /Subtype /Form /BBox [{bounds}] /Resources << >> ", figure.commands),
+    stream("/Type /XObject /Subtype /Form /BBox [{bounds}] /Resources << >> ", figure.commands()),
   ]
 
   scale = points_per_millimeter.to_fixed(9)
@@ -59,7 +86,7 @@ pub fn document(page_size: Spot, figure: Drawing, reach: Int, pages: [Drawing]) 
   for at, page in pages {
     contents = "/Contents {first_page + 2 * at + 1} 0 R"
     objects.push("<< /Type /Page /Parent 2 0 R {media_box} {resources} {contents} >>")
-    objects.push(stream("", "{scale} 0 0 {scale} 0 0 cm\n{page.commands}"))
+    objects.push(stream("", "{scale} 0 0 {scale} 0 0 cm\n{page.commands()}"))
   }
 
   file_of(objects)

@@ -7,13 +7,13 @@ test "a length is written without loss" (micrometers: i32) {
 test "a line goes through its spots" {
   var drawing = Drawing.new()
   drawing.line(:cut, [Spot { x: 0, y: -5 }, Spot { x: 180_975, y: 20_000 }])
-  expect drawing.commands.ends_with("\n0.000 -0.005 m\n180.975 20.000 l\nS\n")
+  expect drawing.commands().ends_with("\n0.000 -0.005 m\n180.975 20.000 l\nS\n")
 }
 
 test "a label can't end its own string" {
   var drawing = Drawing.new()
   drawing.label(Spot { x: 0, y: 0 }, 3_000, `a) \ (b`)
-  expect drawing.commands.contains(`(a\) \\ \(b) Tj`)
+  expect drawing.commands().contains(`(a\) \\ \(b) Tj`)
 }
 
 test "a page has its paper's size, is in millimeters, and asks not to be shrunk" {
@@ -34,4 +34,69 @@ test "the index finds every object" {
   for number in 1..=4 + 2 * page_count {
     expect file[offset(index[2 + number][..10])..].starts_with("{number} 0 obj\n")
   }
+}
+
+data SmallSpot { x: i32, y: i32 }
+data SampleLine { pen: Pen, spots: List<SmallSpot> }
+data SampleDrawing { windows: List<(SmallSpot, SmallSpot, SmallSpot)>, lines: List<SampleLine> }
+
+fn SmallSpot.widened(self) -> Spot { Spot { x: @x, y: @y } }
+
+fn SampleDrawing.drawn(self) -> Drawing {
+  var drawing = Drawing.new()
+  for (from, at, size) in @windows {
+    drawing.show_figure(from.widened(), at.widened(), size.widened())
+  }
+
+  for line in @lines {
+    drawing.line(line.pen, line.spots.map(spot => spot.widened()))
+  }
+
+  drawing
+}
+
+fn read_spot(x: Str, y: Str) -> Spot {
+  Spot {
+    x: Millimeters.read(x)?.units else panic("that isn't a length"),
+    y: Millimeters.read(y)?.units else panic("that isn't a length"),
+  }
+}
+
+// Reads a stream as a viewer would, and refuses any command that it doesn't know.
+fn read_drawing(content: Str) -> Drawing {
+  var drawing = Drawing.new(), pen: Pen? = none, path = List<Spot>()
+  for command in content.lines() {
+    match command.words().list() {
+      ["1", "j"] | ["2.834645669", "0", "0", "2.834645669", "0", "0", "cm"] => {}
+      [x, y, "m"] => path = [read_spot(x, y)]
+      [x, y, "l"] if not path.is_empty() => path.push(read_spot(x, y))
+      ["S"] => drawing.line(pen else panic("no pen was chosen"), replace(edit path, []))
+      ["q", x, y, w, h, "re", "W", "n", "1", "0", "0", "1", dx, dy, "cm", "/Figure", "Do", "Q"] => {
+        at = read_spot(x, y)
+        shift = read_spot(dx, dy)
+        drawing.show_figure(Spot { x: at.x - shift.x, y: at.y - shift.y }, at, read_spot(w, h))
+      }
+      else => pen = Pen.all.first_where(known => known.settings == command) else panic("unknown")
+    }
+  }
+
+  drawing
+}
+
+test "the figure and every page read back as they were drawn" (
+  figure: SampleDrawing,
+  pages: List<SampleDrawing>,
+) {
+  file = document(a4, figure.drawn(), 1, pages.map(page => page.drawn()))
+  var read_back = List<Drawing>()
+  for rest in file.split_text("\nstream\n").list()[1..] {
+    read_back.push(read_drawing(rest.cut_text("\nendstream").0))
+  }
+
+  expect read_back == [figure.drawn()] + pages.map(page => page.drawn())
+}
+
+test "the figure's box reaches as far as it's told to, each way" {
+  file = document(a4, Drawing.new(), 185_000, [Drawing.new()])
+  expect file.contains("/BBox [-185.000 -185.000 185.000 185.000]")
 }
