@@ -1,6 +1,6 @@
 // Draws a rib at full size, on as many sheets as it takes.
 import ./figures
-import ./pdf { Drawing }
+import ./pdf { Drawing, Window }
 import ./rib { Rib, Spot }
 import ./search { Fit }
 import ./sheets { Paper, Span, clearance, window_bottom, window_height, window_left, window_width }
@@ -15,23 +15,78 @@ data Layout { lefts: List<Int>, bottoms: List<Int> }
 pub data Template { file: Text, sheet_count: Int }
 
 pub fn draw(fit: Fit, chord: rib.Chord, paper: Paper) -> Template {
-  outline = Rib.of(fit.section, chord)
-  layout = lay_out(outline)
-  title = "Wing rib: {figures.length(chord)} chord, {figures.describe(fit.found)}"
-    + if fit.is_close() { "" } else { " (the nearest found, NOT the shape asked for)" }
-
-  var pages = List<Drawing>()
-  for row in 0..layout.bottoms.size {
-    for column in 0..layout.lefts.size { pages.push(sheet(layout, row, column, title)) }
+  claim any pdf.document(_, _, _, pages) returned file {
+    result.file == file and result.sheet_count == pages.size
   }
 
+  // There's one line to cut, and it's the outline of this section at this chord.
+  claim before pdf.document(_, figure, _, _) {
+    any Rib.of(section, _) returned outline {
+      identical(section, fit.section) and outline.chord == chord and cuts_out(figure, outline)
+    }
+  }
+
+  // No part of that line is clipped away, or left where a printer can't reach.
+  claim before pdf.document(page_size, _, reach, pages) {
+    page_size == Spot { x: paper.width, y: paper.height }
+      and reach > chord.units
+      and every Rib.of(_, _) returned outline {
+        every spot: Spot {
+          if is_in_bounds(spot, outline) {
+            any page in pages { prints(page, spot, paper) }
+          }
+        }
+      }
+  }
+
+  // A template of the nearest shape says so on every sheet.
+  claim before pdf.document(_, _, _, pages) {
+    fit.is_close() or every page in pages {
+      any label in page.labels { label.text.ends_with("NOT the shape asked for)") }
+    }
+  }
+
+  outline = Rib.of(fit.section, chord)
+  pages = all_sheets(lay_out(outline), title_for(fit, chord))
   page_size = Spot { x: paper.width, y: paper.height }
   file = pdf.document(page_size, figure(outline), chord.units + clearance, pages)
   Template { file, sheet_count: pages.size }
 }
 
+fn title_for(fit: Fit, chord: rib.Chord) -> Text {
+  claim fit.is_close() or result.ends_with("NOT the shape asked for)")
+
+  title = "Wing rib: {figures.length(chord)} chord, {figures.describe(fit.found)}"
+  if fit.is_close() { title } else { title + " (the nearest found, NOT the shape asked for)" }
+}
+
+// The only line in the cutting pen goes from the nose over the top, and back along the underside.
+spec fn cuts_out(drawing: Drawing, outline: Rib) -> Bool {
+  drawing.lines.filter(line => line.pen == :cut) is [line]
+    and line.spots == outline.upper + outline.lower.reversed()[1..]
+}
+
+// The spot is in the smallest box round the rib, as are the straight pieces between its points.
+spec fn is_in_bounds(spot: Spot, outline: Rib) -> Bool {
+  0 <= spot.x <= outline.chord.units
+    and (any point in outline.upper + outline.lower { point.y <= spot.y })
+    and (any point in outline.upper + outline.lower { point.y >= spot.y })
+}
+
+// The page shows that spot of the figure, in a window that's at least 10 mm from the paper's edges.
+spec fn prints(page: Drawing, spot: Spot, paper: Paper) -> Bool {
+  page.windows is [Window { from, at, size }]
+    and from.x < spot.x < from.x + size.x
+    and from.y < spot.y < from.y + size.y
+    and 10_000 <= at.x <= paper.width - 10_000 - size.x
+    and 10_000 <= at.y <= paper.height - 10_000 - size.y
+}
+
 fn lay_out(outline: Rib) -> Layout {
   claim every spot in outline.upper + outline.lower { is_shown(spot, result) }
+  claim every spot: Spot {
+    if is_in_bounds(spot, outline) { is_shown(spot, result) }
+  }
 
   heights = (outline.upper + outline.lower).map(spot => spot.y)
   low = heights.min() else panic("a rib has points")
@@ -49,6 +104,8 @@ spec fn is_shown(spot: Spot, layout: Layout) -> Bool {
 
 // The line to cut, over the chord line, which has a tick at each tenth for placing spars.
 fn figure(outline: Rib) -> Drawing {
+  claim cuts_out(result, outline)
+
   var drawing = Drawing.new()
   length = outline.chord.units
   drawing.line(:dashed, [Spot { x: 0, y: 0 }, Spot { x: length, y: 0 }])
@@ -61,8 +118,39 @@ fn figure(outline: Rib) -> Drawing {
   drawing
 }
 
+fn all_sheets(layout: Layout, title: Str) -> List<Drawing> {
+  // Each window that's laid out gets a sheet, and there are no others.
+  claim result.size == layout.bottoms.size * layout.lefts.size
+  claim every bottom in layout.bottoms {
+    every left in layout.lefts {
+      any page in result { shows_from(page, left, bottom) }
+    }
+  }
+
+  claim every page in result { has_label(page, title) }
+
+  var pages = List<Drawing>()
+  for row in 0..layout.bottoms.size {
+    for column in 0..layout.lefts.size { pages.push(sheet(layout, row, column, title)) }
+  }
+
+  pages
+}
+
+spec fn shows_from(page: Drawing, left: Int, bottom: Int) -> Bool {
+  page.windows
+    == [Window { from: Spot { x: left, y: bottom }, at: window_corner, size: window_size }]
+}
+
+spec fn has_label(page: Drawing, text: Str) -> Bool {
+  any label in page.labels { label.text == text }
+}
+
 // Rows count from the top, as the sheets will lie on a table.
 fn sheet(layout: Layout, row: Int, column: Int, title: Str) -> Drawing {
+  claim shows_from(result, layout.lefts[column], layout.bottoms[layout.bottoms.size - 1 - row])
+  claim has_label(result, title)
+
   rows = layout.bottoms.size
   columns = layout.lefts.size
   var page = Drawing.new()
