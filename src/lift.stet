@@ -15,7 +15,7 @@ pub const tolerance = 0.0005
 pub type Degrees = F64 where -90.0 <= it <= 90.0, "has to be from -90 to 90 degrees"
 
 // The figures are private, so the only way to a lift that can be reported is `coefficient`.
-pub type Lift { from_pressure: F64, from_circulation: F64 }
+pub type Lift { pub readonly angle: Degrees, from_pressure: F64, from_circulation: F64 }
 
 // Returns none unless the two figures agree.
 pub fn Lift.coefficient(self) -> F64? {
@@ -79,8 +79,18 @@ spec fn are_cut_from(panels: [Panel], trip: RoundTrip) -> Bool {
 }
 
 pub fn Wing.lift_at(self, angle: Degrees) -> Lift {
+  // Both figures are for the angle that they're labeled with, and each is worked out its own way.
+  claim identical(result.angle, angle)
+  claim any Wing.stream_at(wing, used) returned stream {
+    identical(wing, self)
+      and identical(used, angle)
+      and identical(result.from_pressure, @pressure_force(stream).im)
+      and identical(result.from_circulation, 2.0 * @circulation(stream) / @chord.abs())
+  }
+
   stream = @stream_at(angle)
   Lift {
+    angle,
     from_pressure: @pressure_force(stream).im,
     from_circulation: 2.0 * @circulation(stream) / @chord.abs(),  // the Kutta-Joukowski theorem
   }

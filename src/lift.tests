@@ -49,15 +49,17 @@ test "the thinnest wings make the round trip" (up: Up) {
 test "figures that differ, or aren't numbers, give no lift" {
   (from_pressure, from_circulation) = each(
     (1.0, 1.0006),
+    (1.0, 1.000501),
     (1.0006, 1.0),
     (F64.nan(), 1.0),
     (1.0, F64.nan()),
     (F64.infinity(), F64.infinity()),
   )
-  expect Lift { from_pressure, from_circulation }.coefficient() is none
+  expect Lift { angle: 0.0, from_pressure, from_circulation }.coefficient() is none
 }
 
-expect Lift { from_pressure: 1.0, from_circulation: 1.0004 }.coefficient() == 1.0
+expect Lift { angle: 0.0, from_pressure: 1.0, from_circulation: 1.0004 }.coefficient() == 1.0
+expect Lift { angle: 0.0, from_pressure: 1.0, from_circulation: 0.999501 }.coefficient() == 1.0
 
 test "there's no wing if the library's roots are wrong" {
   Libm.csqrt.answer_next(List.filled(2 * panel_count + 1, one))

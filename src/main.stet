@@ -5,7 +5,7 @@ import system
 import ./figures
 import ./joukowski
 import ./lift { Degrees, Wing }
-import ./report { Report, Row, Speed }
+import ./report { Report, Speed }
 import ./rib { Chord }
 import ./search { Fit }
 import ./section { Section, Shape }
@@ -52,6 +52,20 @@ fn complain(trouble: Trouble, message: Str) -> u8 {
 }
 
 fn analyze(options: Options) -> Report {
+  // There's a lift for each angle, in order, and it's that of the section that's reported.
+  claim if succeeds {
+    result.lifts.size == asked_angles(options).size
+      and every at, lift in result.lifts { identical(lift.angle, asked_angles(options)[at]) }
+  }
+
+  claim before Wing.lift_at(wing, _) {
+    any Wing.of(_) returned made { identical(made, wing) }
+  }
+
+  claim if succeeds {
+    every Wing.of(section) returned _ { identical(section, result.fit.section) }
+  }
+
   fit = search.nearest(Shape {
     thickness: options.thickness / 100.0,
     camber: options.camber / 100.0,
@@ -60,8 +74,12 @@ fn analyze(options: Options) -> Report {
   fit.section.confirm_round_trip()
   wing = Wing.of(fit.section)
   angles = if options.angles.is_empty() { usual_angles } else { options.angles }
-  rows = angles.map(angle => Row { angle, lift: wing.lift_at(angle) })
-  Report { fit, chord: options.chord, speed: options.speed, rows }
+  lifts = angles.map(angle => wing.lift_at(angle))
+  Report { fit, chord: options.chord, speed: options.speed, lifts }
+}
+
+spec fn asked_angles(options: Options) -> [Degrees] {
+  if options.angles.size > 0 { options.angles } else { usual_angles }
 }
 
 fn no_close_shape(fit: Fit) -> Text {

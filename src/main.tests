@@ -1,4 +1,5 @@
 // These tests run the real main, and the real C library, on a simulated machine.
+import math { pi }
 import server/scenarios { CommandResult, check_all_or_nothing, read_file, run_command, write_file }
 import ./complex { Libm }
 
@@ -61,6 +62,73 @@ test "twice the speed gives four times the lift, at the angles that were asked f
     expect lift_row(output, "4") == "4 1.026 45.26"
     expect lift_row(output, "-4.5") == "-4.5 0.009 0.39"
   })
+}
+
+type Permille = Int where 0 <= it <= 300
+type SignedPermille = Int where -600 <= it <= 600  // Past about 500, no circle gives the camber.
+type SomeAngles = List<Degrees> where 1 <= it.size <= 5
+
+// The lift that circulation gives, by the textbook's formula and with no help from src/lift.stet.
+fn textbook_lift(found: Section, angle: Degrees) -> F64 {
+  center = found.circle.center
+  zero_lift = (-center.im).atan2(1.0 - center.re) - found.chord.im.atan2(found.chord.re)
+  radius = center.im.hypot(1.0 - center.re)
+  8.0 * pi * radius * (angle.to_radians() - zero_lift).sin() / found.chord.re.hypot(found.chord.im)
+}
+
+fn number(word: Str) -> F64 { word.to_float() else panic("that isn't a number") }
+
+fn check_report(
+  thickness: Permille,
+  camber: SignedPermille,
+  chord: Chord,
+  speed: Speed,
+  angles: [Degrees],
+) {
+  fit = search.nearest(Shape {
+    thickness: F64(thickness) / 10.0 / 100.0,
+    camber: F64(camber) / 10.0 / 100.0,
+  })
+
+  wing = Wing.of(fit.section)
+  output = run_command(
+    "-t {F64(thickness) / 10.0} -c {F64(camber) / 10.0} --chord {chord} --speed {speed} "
+      + angles.map(angle => "-a {angle}").join(" ")
+  ).stdout
+  expect output.contains(caution)
+
+  (_, some(rest)) = output.cut_text("Newtons per meter of span\n") else panic("there's no table")
+  rows = rest.cut_text("\n\n").0.lines()
+  expect rows.size == angles.size
+  for at, angle in angles {
+    [label, coefficient, newtons] = rows[at].words().list() else panic("a row has three cells")
+    expect number(label) == angle
+    if wing.lift_at(angle).coefficient() is none {
+      expect coefficient == "withheld" and newtons == "withheld"
+      continue
+    }
+
+    // Each figure may be off by the 0.0005 that's allowed, and by half of its last digit.
+    expected = textbook_lift(fit.section, angle)
+    force = 0.5 * 1.225 * speed * speed * F64(chord.units) / 1e6
+    expect number(coefficient).is_near(expected, 0.0005 + 0.0005)
+    expect number(newtons).is_near(expected * force, 0.0005 * force + 0.005)
+  }
+}
+
+test "any report has the warning, and each angle's own lift or none" (
+  thickness: Permille,
+  camber: SignedPermille,
+  chord: Chord,
+  speed: Speed,
+  angles: SomeAngles,
+) with scenarios {
+  set_time_limit(120s)  // Each input is searched for twice.
+  with_tool(() => check_report(thickness, camber, chord, speed, angles))
+}
+
+test "angles may repeat and be out of order, with only some of them withheld" with scenarios {
+  with_tool(() => check_report(0, 40, 180, 10.0, [5.0, 0.0, -90.0, 0.0, 90.0, 1e-300, 5.0]))
 }
 
 test "a symmetric section has no lift when it's level" with scenarios {

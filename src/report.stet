@@ -2,16 +2,14 @@
 import unicode
 import ./figures { fixed, percent }
 import ./joukowski
-import ./lift { Degrees, Lift }
+import ./lift { Lift }
 import ./rib { Chord }
 import ./search { Fit }
 
 // In meters per second. Much faster than this, air is squeezed enough for the theory to be wrong.
 pub type Speed = F64 where 0.0 < it <= 100.0, "has to be above 0 and at most 100 meters per second"
 
-pub data Row { angle: Degrees, lift: Lift }
-
-pub data Report { fit: Fit, chord: Chord, speed: Speed, rows: List<Row> }
+pub data Report { fit: Fit, chord: Chord, speed: Speed, lifts: List<Lift> }
 
 const air_density = 1.225  // kg per cubic meter, at sea level and 15 C
 
@@ -21,9 +19,16 @@ const caution = """
   It also stalls, often at about 10 degrees, where this table just keeps rising.
   """
 
-pub fn Report.has_all_lift(self) -> Bool { @rows.all(row => row.lift.coefficient() is not none) }
+pub fn Report.has_all_lift(self) -> Bool {
+  @lifts.all(each_lift => each_lift.coefficient() is not none)
+}
 
-pub fn Report.text(self) -> Text { "{@about_section()}\n{@about_lift()}\n{caution}\n" }
+pub fn Report.text(self) -> Text {
+  claim result.contains(@lift_table())
+  claim result.contains("ideal flow, which leaves out drag and stall")
+
+  "{@about_section()}\n{@about_lift()}\n{caution}\n"
+}
 
 fn Report.about_section(self) -> Text {
   Fit { wanted, found, section } = @fit
@@ -57,14 +62,12 @@ fn Report.size_cells(self, name: Str, wanted: F64, found: F64) -> List<Text> {
 }
 
 fn Report.about_lift(self) -> Text {
-  var cells: List<List<Text>> = [
-    ["Angle (degrees)", "Lift coefficient", "Newtons per meter of span"],
-  ]
-  for row in @rows { cells.push(@lift_cells(row)) }
+  claim result.contains(@lift_table())
+
   var text = """
     Ideal lift at {@speed} m/s, at sea level
 
-    {unicode.format_table(cells, [:right, :right, :right])}
+    {@lift_table()}
     Lift is the total of the surface pressure. It's only shown where its coefficient is
     within {lift.tolerance} of the one from circulation.
 
@@ -77,10 +80,43 @@ fn Report.about_lift(self) -> Text {
   text
 }
 
-fn Report.lift_cells(self, row: Row) -> List<Text> {
-  angle = "{row.angle}"
-  coefficient = row.lift.coefficient() else return [angle, "withheld", "withheld"]
+fn Report.lift_table(self) -> Text {
+  // Below the headings, there's a row for each lift, in order, and no other.
+  claim any unicode.format_table(rows, _) returned formatted {
+    result == formatted
+      and rows.size == @lifts.size + 1
+      and every at, each_lift in @lifts { @is_row_for(rows[at + 1], each_lift) }
+  }
+
+  var cells: List<List<Text>> = [
+    ["Angle (degrees)", "Lift coefficient", "Newtons per meter of span"],
+  ]
+  for each_lift in @lifts { cells.push(@lift_cells(each_lift)) }
+  unicode.format_table(cells, [:right, :right, :right])
+}
+
+// The row has the lift's own angle. Its figures come from the coefficient that passed the check,
+// and if none did, it has no figures at all.
+spec fn Report.is_row_for(self, row: [Text], shown: Lift) -> Bool {
+  row.size == 3
+    and row[0] == "{shown.angle}"
+    and if shown.coefficient() is some(coefficient) {
+      row[1] == fixed(coefficient, 3) and row[2] == fixed(@newtons(coefficient), 2)
+    } else {
+      row[1] == "withheld" and row[2] == "withheld"
+    }
+}
+
+fn Report.lift_cells(self, shown: Lift) -> List<Text> {
+  claim @is_row_for(result, shown)
+
+  angle = "{shown.angle}"
+  coefficient = shown.coefficient() else return [angle, "withheld", "withheld"]
+  [angle, fixed(coefficient, 3), fixed(@newtons(coefficient), 2)]
+}
+
+// For each meter of span.
+fn Report.newtons(self, coefficient: F64) -> F64 {
   chord_in_meters = F64(@chord.units) / 1e6
-  newtons = coefficient * 0.5 * air_density * @speed * @speed * chord_in_meters
-  [angle, fixed(coefficient, 3), fixed(newtons, 2)]
+  coefficient * 0.5 * air_density * @speed * @speed * chord_in_meters
 }
