@@ -20,8 +20,9 @@
   angle of attack are all measured from that line. Negative camber bows downward.
 - Thickness and camber are the greatest along the chord. Where they fall can't be chosen, and the
   trailing edge is drawn as the mapping gives it, with no thickness.
-- "Nearest" weighs a miss in thickness and one in camber equally. An outline that hooks back under
-  itself doesn't count as a section.
+- "Nearest" weighs a miss in thickness and one in camber equally. If the nearest isn't close enough
+  but a slightly farther one is, that one is used.
+- An outline that hooks back under itself doesn't count as a section.
 - The chord is from 1 to 10,000 mm, to at most three decimals. Thickness is from 0 to 100%, camber
   from -100 to 100%, an angle from -90 to 90 degrees, and the speed above 0 and up to 100 m/s.
 - Lift in newtons is per meter of span, in air of 1.225 kg per cubic meter.

@@ -200,6 +200,21 @@ test "a shape that's only just out of reach isn't drawn" with scenarios {
   })
 }
 
+// No circle gives either shape. The edge of those that do passes 37.132% thick with 44.505% camber.
+test "a shape is drawn up to 0.02% of the chord past what circles give, and no farther"
+    with scenarios {
+  with_tool(() => {
+    write_file("rib.pdf", "an older template")
+    outside = run_command("-t 37.153 -c 44.527 --chord 100 -a 0")
+    expect outside.exit_code == 1 and outside.stdout.starts_with(not_close)
+    expect saved("rib.pdf") == "an older template"
+
+    inside = run_command("-t 37.151 -c 44.524 --chord 100 -a 0")
+    expect inside.exit_code == 0 and inside.stdout.starts_with("Wing section")
+    expect saved("rib.pdf").contains("37.13% thick with 44.50% camber) Tj")
+  })
+}
+
 test "the file and the paper can be chosen" with scenarios {
   with_tool(() => {
     outcome = run_command("-t 9 -c 2 --chord 304.8 --paper letter -o root.pdf")

@@ -10,6 +10,10 @@ pub const tolerance = 0.0002
 // The search goes well past the tolerance, so that a report shows the figures that were asked for.
 const as_good_as_exact = 1e-8
 
+// A miss this small gets a second look. It allows for a search that stalled at the edge of the
+// shapes that circles give, which has been seen to cost up to 0.09% of the chord.
+const near_miss = 0.002
+
 // A circle's fatness is how far left its center is, as a share of the way from there to w = 1. It's
 // about three quarters of the thickness. These give sections within the tolerance of 0% and 100%.
 const least_fatness = 0.0001
@@ -30,13 +34,32 @@ pub fn Fit.is_close(self) -> Bool {
 pub fn nearest(wanted: Shape) -> Fit {
   claim identical(result.wanted, wanted)
 
-  best = simplex.minimize(first_guess(wanted), as_good_as_exact, place => {
-    section = Section.of(circle_at(place)) else return F64.infinity()
-    distance(section.shape(), wanted)
-  })
+  fit = fit_at(search_for(wanted), wanted)
+  if fit.is_close() or distance(fit.found, wanted) > near_miss { return fit }
 
+  // The nearest shape misses by too much in one figure, but one that shares the miss between the
+  // two may still be close enough. Aiming at those is surer than creeping along the edge to them.
+  reach = tolerance - 2.0 * as_good_as_exact
+  for thickness in [wanted.thickness - reach, wanted.thickness + reach] {
+    for camber in [wanted.camber - reach, wanted.camber + reach] {
+      other = fit_at(search_for(Shape { thickness, camber }), wanted)
+      if other.is_close() { return other }
+    }
+  }
+
+  fit
+}
+
+fn search_for(target: Shape) -> Place {
+  simplex.minimize(first_guess(target), as_good_as_exact, place => {
+    section = Section.of(circle_at(place)) else return F64.infinity()
+    distance(section.shape(), target)
+  })
+}
+
+fn fit_at(place: Place, wanted: Shape) -> Fit {
   section =
-    Section.of(circle_at(best)) else panic("the search starts at a section, and only improves")
+    Section.of(circle_at(place)) else panic("the search starts at a section, and only improves")
   Fit { wanted, found: section.shape(), section }
 }
 

@@ -53,3 +53,39 @@ test "no circle on a grid is nearer to an impossible shape than the one offered"
     }
   }
 }
+
+test "a shape is close enough just inside 0.02% of the chord, and not just outside it" {
+  fit = nearest(Shape { thickness: 0.12, camber: 0.04 })
+  (along, across) = each((1.0, 0.0), (-1.0, 0.0), (0.0, 1.0), (0.0, -1.0), (1.0, 1.0), (-1.0, 1.0))
+  for (miss, is_close) in [(0.000199, true), (0.000201, false)] {
+    wanted = Shape { thickness: 0.12 + along * miss, camber: 0.04 + across * miss }
+    expect Fit { ..fit, wanted }.is_close() == is_close
+  }
+}
+
+type Thickness = F64 where 0.0 <= it <= 1.0
+
+// The section that's offered for far too much camber is at the edge of what circles can give.
+fn check_past_the_edge(thickness: F64, camber: F64) {
+  edge = nearest(Shape { thickness, camber }).found
+  wanted = Shape {
+    thickness: edge.thickness + 0.00019,
+    camber: edge.camber + if camber > 0.0 { 0.00019 } else { -0.00019 },
+  }
+
+  expect nearest(wanted).is_close()
+}
+
+test "a shape that's just past the edge, but close enough to it, isn't called impossible" {
+  set_time_limit(120s)
+  check_past_the_edge(each(0.1, 0.4, 0.6, 0.8, 1.0), each(0.6, -0.6))
+}
+
+test "a close enough shape is found even where the first search stalls" {
+  check_past_the_edge(each(0.10441920716964126, 0.56, 0.9066666666666666), 0.6)
+}
+
+test "a close enough shape is found all along the edge" (thickness: Thickness, bows_up: Bool) {
+  set_time_limit(120s)  // A search along the edge is the slowest kind.
+  check_past_the_edge(thickness, if bows_up { 0.6 } else { -0.6 })
+}
