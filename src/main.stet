@@ -52,6 +52,12 @@ fn complain(trouble: Trouble, message: Str) -> u8 {
 }
 
 fn analyze(options: Options) -> Report {
+  claim if succeeds {
+    result.fit.is_close() == is_as_asked(result.fit.section.shape(), options)
+      and result.chord == options.chord
+      and identical(result.speed, options.speed)
+  }
+
   // There's a lift for each angle, in order, and it's that of the section that's reported.
   claim if succeeds {
     result.lifts.size == asked_angles(options).size
@@ -105,7 +111,42 @@ fn run(options: Options) -> u8 {
   }
 
   claim before template.draw(fit, _, _) { Section.confirm_round_trip(fit.section) returned _ }
-  claim before io.save(_, _) { template.draw returned _ }
+
+  // The file that's saved is the one that was drawn, of the section in the report, on the paper
+  // that was chosen.
+  claim before io.save(_, file) {
+    last template.draw returned drawn and file == drawn.file.bytes
+  }
+
+  claim before template.draw(fit, _, paper) {
+    paper == options.paper and last analyze returned findings and identical(fit, findings.fit)
+  }
+
+  // Nothing is printed until the outline has made the round trip, and the report comes first.
+  claim before io.write_stdout(_) {
+    last analyze returned findings and Section.confirm_round_trip(findings.fit.section) returned _
+  }
+
+  claim if succeeds {
+    last analyze returned findings
+      and io.printed() is some(output)
+      and output.starts_with(findings.text())
+  }
+
+  // A shape that's close enough, or accepted, is saved. Any other is refused with exit code 1.
+  claim if succeeds {
+    last analyze returned findings
+      and if options.accept_nearest or is_as_asked(findings.fit.section.shape(), options) {
+        io.save returned _ and result == if findings.has_all_lift() { 0 } else { 4 }
+      } else {
+        io.save never called and result == 1
+      }
+  }
+
+  // Only a point that strayed or a write that failed can keep it from that.
+  claim if fails {
+    joukowski.Circle.round_trip failed _ or io.write_stdout failed _ or io.save failed _
+  }
 
   findings = analyze(options)
   io.write_stdout(findings.text())
@@ -125,6 +166,17 @@ spec fn is_as_asked(shape: Shape, options: Options) -> Bool {
   (shape.thickness - options.thickness / 100.0).abs() <= 0.0002
     and (shape.camber - options.camber / 100.0).abs() <= 0.0002
 }
+
+// The claims on `run` can't be bypassed: it gets the options that were typed, and nothing else
+// prints a report or writes a file.
+claim before run(options) {
+  any cli.read<Options>(_, _, _, _, _) returned typed { identical(typed, options) }
+}
+
+claim never uses files except [io.save]
+claim never uses io.save except [run]
+claim never uses Stdout except [io.write_stdout, cli.read, cli.report]
+claim never uses io.write_stdout except [run]
 
 fn main() -> u8 {
   options = cli.read<Options>("wing") catch e { return cli.report(e) }

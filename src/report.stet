@@ -26,19 +26,49 @@ pub fn Report.has_all_lift(self) -> Bool {
 pub fn Report.text(self) -> Text {
   claim result.contains(@lift_table())
   claim result.contains("ideal flow, which leaves out drag and stall")
+  claim result.starts_with(
+    if @fit.is_close() { "Wing section" } else { "No circle gives a close enough shape." }
+  )
+  claim result.contains(@size_table())
 
   "{@about_section()}\n{@about_lift()}\n{caution}\n"
 }
 
 fn Report.about_section(self) -> Text {
-  Fit { wanted, found, section } = @fit
+  claim result.starts_with(
+    if @fit.is_close() { "Wing section" } else { "No circle gives a close enough shape." }
+  )
+  claim result.contains(@size_table())
+
+  section = @fit.section
   heading = if @fit.is_close() {
     "Wing section"
   } else {
     "No circle gives a close enough shape.\nThe nearest wing section found"
   }
 
-  sizes = unicode.format_table(
+  center = section.circle.center
+  """
+    {heading}, with a chord of {figures.length(@chord)}
+
+    {@size_table()}
+    It's mapped from the circle with center ({fixed(center.re, 5)}, {fixed(center.im, 5)}) and radius {fixed(section.circle.radius(), 5)}.
+    Every point mapped back to within {fixed(joukowski.return_tolerance, 6)} of where it started on that circle.
+
+    """
+}
+
+fn Report.size_table(self) -> Text {
+  // The "Found" column has the measurements of the section that's offered.
+  claim any unicode.format_table(rows, _) returned formatted {
+    result == formatted
+      and rows is [[_, _, "Found", _], ["Thickness", _, thickness, _], ["Camber", _, camber, _]]
+      and thickness == percent(@fit.section.shape().thickness)
+      and camber == percent(@fit.section.shape().camber)
+  }
+
+  Fit { wanted, found, .. } = @fit
+  unicode.format_table(
     [
       ["", "Asked for", "Found", "On the rib"],
       @size_cells("Thickness", wanted.thickness, found.thickness),
@@ -46,15 +76,6 @@ fn Report.about_section(self) -> Text {
     ],
     [:left, :right, :right, :right],
   )
-  center = section.circle.center
-  """
-    {heading}, with a chord of {figures.length(@chord)}
-
-    {sizes}
-    It's mapped from the circle with center ({fixed(center.re, 5)}, {fixed(center.im, 5)}) and radius {fixed(section.circle.radius(), 5)}.
-    Every point mapped back to within {fixed(joukowski.return_tolerance, 6)} of where it started on that circle.
-
-    """
 }
 
 fn Report.size_cells(self, name: Str, wanted: F64, found: F64) -> List<Text> {
