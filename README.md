@@ -28,25 +28,38 @@ The lift is for ideal flow, which leaves out drag and stall, so a real wing does
 | 5 | A point didn't map back to the circle, so nothing is reported or saved. No input is known to do this. |
 
 ## How sure you can be
-**Proved**
-- A rib's outline is exactly as long as its chord, and each of its points is within a micrometer of
-  the section's at that scale. Each point falls inside the drawing area of one of the sheets that
-  are laid out for it. Writing those sheets as a PDF is only tested.
-- A template is only drawn for the chord that you gave, and for a section whose measured thickness
-  and camber are within 0.02% of the chord of yours, unless you pass `--accept-nearest`. The
-  measuring is only tested.
-- The lift calculation gives out a coefficient exactly when its pressure and circulation figures are
-  within 0.0005 of each other. Working out those figures, and putting them in the table, is only tested.
+**Proved,** each as far as it says
+- **Size.** A template has one line to cut, which is the section's outline at the chord that you
+  gave. It's exactly that long, and each point is within a micrometer of the section's at that scale.
+  Every part of it is on a sheet of the paper that you chose, at least 10 mm from the edges. The
+  file that's saved is the PDF made from those sheets. Writing them as PDF, with its scale, is only
+  tested, as are the file's name, the rulers and the marks for joining sheets.
+- **Shape.** A template is saved if the section's measured thickness and camber are within 0.02% of
+  the chord of yours, or if you pass `--accept-nearest`, and never otherwise. Only exit codes 3 and 5,
+  or a crash, can get in the way. The measuring is only tested.
+- **A shape that wasn't found.** The report begins "No circle gives a close enough shape" exactly
+  when the section misses by more than that, and it gives that section's thickness and camber.
+  The exit code is then 1, unless you accept it, in which case every sheet says that it's not the
+  shape asked for. That the search didn't overlook a better circle is only tested.
+- **Lift.** The printed table has a row for each angle that you gave, in order. A row shows the
+  pressure figure for its own angle if that's within 0.0005 of the circulation figure, and says
+  "withheld" if not. The formulas for those two figures and for newtons, and rounding numbers and
+  lining them up, are only tested.
+- **The warning.** Every report says that ideal flow leaves out drag and stall.
 
 **Checked on every run:** each sampled point of the outline and of the pressure sum maps back to
-within 0.000001 of where it started on the circle.
+within 0.000001 of where it started on the circle. It's proved that those are the very points that
+are drawn and added up, and that no report or template comes out unless they all pass. The mapping's
+formulas, the complex arithmetic, and that the starting points lie on the circle are only tested.
 
 **Only tested**
-- The search finds a shape if any circle gives it, and otherwise offers a near one. That may not be
-  the very nearest.
-- The lift matches textbook formulas, and a separate panel method that's run on the template's outline.
-- A script reads the PDF back, joins its sheets and measures the rib. It hasn't been tried in a PDF
-  viewer or on a printer.
-- The report's wording, including its warning about drag and stall.
+- The search finds a close enough shape if any circle gives one, even at the edge of what circles
+  can give, and otherwise offers a near one. That may not be the very nearest.
+- The lift matches textbook formulas, in the printed table too, and a separate panel method that's
+  run on the template's outline.
+- Generated drawings read back from the PDF unchanged. A script also reads the built program's PDF,
+  joins its sheets and measures the rib. It hasn't been tried in a PDF viewer or on a printer.
+- A save that's cut short leaves the old template or the new one.
+- The rest of the report's wording, and the messages.
 
 Nothing is proved about the C library, which runs in a sandbox.
