@@ -179,6 +179,10 @@ claim never uses Stdout except [io.write_stdout, cli.read, cli.report]
 claim never uses io.write_stdout except [run]
 
 fn main() -> u8 {
+  // Every valid command line is run, and exits with that run's code.
+  claim cli.read<Options> failed _ or run called
+  claim every run(_) returned code { result == code }
+
   options = cli.read<Options>("wing") catch e { return cli.report(e) }
   run(options) catch e {
     match e {
