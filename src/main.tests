@@ -149,6 +149,13 @@ test "lift is withheld at just the angles where the two figures disagree" with s
   })
 }
 
+test "a deeply curved plate is drawn" with scenarios {
+  with_tool(() => {
+    expect run_command("-t 0 -c 35 --chord 200").stdout.starts_with("Wing section")
+    expect saved("rib.pdf").contains("thick with 35.00% camber) Tj")
+  })
+}
+
 test "an impossible shape is called so, and the nearest is offered" with scenarios {
   with_tool(() => {
     outcome = run_command("-t 40 -c 60 --chord 100")
