@@ -1,3 +1,5 @@
+import ./lift { Wing }
+
 type GliderThickness = F64 where 0.0 <= it <= 0.3
 type GliderCamber = F64 where -0.2 <= it <= 0.2
 type Angle = F64 where -1.0 <= it <= 1.0
@@ -25,6 +27,39 @@ test "the thinnest and the thickest sections are found" {
 test "a shape that some circle gives is never called impossible" (u: Swing, v: Angle) {
   section = Section.of(circle_at(Place { u, v })) else return
   expect nearest(section.shape()).is_close()
+}
+
+// These circles don't come from `circle_at`, which could only give those that the search reaches.
+// They go down to the thinnest that counts, whose center is 0.00001 to the left.
+type PowerOfTen = F64 where -5.0 <= it <= 6.0
+type Bearing = F64 where -1.57 <= it <= 1.57
+
+fn check_circle_is_found(power: PowerOfTen, bearing: Bearing) {
+  left = F64(10).pow(power)
+  center = Complex { re: -left, im: (1.0 + left) * bearing.tan() }
+  section = Section.of(Circle { center }) else return
+  expect nearest(section.shape()).is_close()
+}
+
+test "the search overlooks no circle" (power: PowerOfTen, bearing: Bearing) {
+  set_time_limit(120s)
+  check_circle_is_found(power, bearing)
+}
+
+test "nor does it overlook the thinnest, the fattest or the most curved" {
+  set_time_limit(120s)
+  check_circle_is_found(each(-5.0, -4.5, -3.0, 0.0, 2.0, 6.0), each(0.0, 0.7, 0.78, -0.785, 1.57))
+}
+
+type PlateCamber = F64 where -0.498 <= it <= 0.498
+
+// The thinnest circles are the hardest to map back, so the search mustn't go too far either.
+test "a plate is found at any camber short of a half circle, and maps back" (camber: PlateCamber) {
+  set_time_limit(120s)
+  fit = nearest(Shape { thickness: 0.0, camber })
+  expect fit.is_close()
+  expect fit.section.confirm_round_trip() succeeds
+  expect Wing.of(fit.section) succeeds
 }
 
 test "no circle on a grid is nearer to an impossible shape than the one offered" {
