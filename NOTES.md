@@ -22,7 +22,9 @@
   trailing edge is drawn as the mapping gives it, with no thickness.
 - "Nearest" weighs a miss in thickness and one in camber equally. If the nearest isn't close enough
   but a slightly farther one is, that one is used.
-- An outline that hooks back under itself doesn't count as a section.
+- An outline that hooks back under itself doesn't count as a section, so camber stops short of 50%.
+- Nor does a circle whose center is less than 0.00001 left of the origin, as rounding could mix up
+  its two surfaces. That only rules out the thinnest plates with over 49.8% of camber.
 - The chord is from 1 to 10,000 mm, to at most three decimals. Thickness is from 0 to 100%, camber
   from -100 to 100%, an angle from -90 to 90 degrees, and the speed above 0 and up to 100 m/s.
 - Lift in newtons is per meter of span, in air of 1.225 kg per cubic meter.

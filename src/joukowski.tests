@@ -1,6 +1,6 @@
 import math { tau }
 
-type Left = F64 where 0.0001 <= it <= 100.0
+type Left = F64 where 0.00001 <= it <= 100.0
 type Up = F64 where -2.0 <= it <= 2.0
 
 const cambered = Circle { center: Complex { re: -0.1, im: 0.2 } }

@@ -163,7 +163,7 @@ test "an impossible shape is called so, and the nearest is offered" with scenari
     expect outcome.stderr.starts_with(
       "wing: no circle gives a section 40.00% thick with 60.00% camber."
     )
-    expect outcome.stderr.contains("The nearest found is 37.13% thick with 44.51% camber.")
+    expect outcome.stderr.contains("The nearest found is 37.27% thick with 44.48% camber.")
     expect outcome.stdout.starts_with(not_close)
     expect outcome.stdout.contains(caution)
     expect outcome.stderr.ends_with("To draw that one, add --accept-nearest.\n")

@@ -15,8 +15,10 @@ const as_good_as_exact = 1e-8
 const near_miss = 0.002
 
 // A circle's fatness is how far left its center is, as a share of the way from there to w = 1. It's
-// about three quarters of the thickness. These give sections within the tolerance of 0% and 100%.
-const least_fatness = 0.0001
+// about three quarters of the thickness, or less where camber makes the surfaces steep. The least
+// is as thin as is safe: from about 0.000003 down, rounding mixes up the two surfaces near the
+// trailing edge, and the round trip fails. The most is within the tolerance of 100% thick.
+const least_fatness = 0.00001
 const most_fatness = 0.9998
 
 pub type Fit {

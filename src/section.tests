@@ -1,6 +1,6 @@
 import ./complex { Libm }
 
-type Left = F64 where 0.0001 <= it <= 1.0
+type Left = F64 where 0.00001 <= it <= 1.0
 type Up = F64 where -0.6 <= it <= 0.6
 
 fn section_at(re: F64, im: F64) -> Section {

@@ -57,5 +57,5 @@ test "a template says what it is, and warns if that isn't what was asked for" {
   expect draw(usual_fit(), 180, :a4).file
     .contains("(Wing rib: 180 mm chord, 12.00% thick with 4.00% camber)")
   expect draw(search.nearest(Shape { thickness: 0.4, camber: 0.6 }), 180, :a4).file
-    .contains(`37.13% thick with 44.51% camber \(the nearest found, NOT the shape asked for\)`)
+    .contains(`37.27% thick with 44.48% camber \(the nearest found, NOT the shape asked for\)`)
 }
