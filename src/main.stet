@@ -183,6 +183,9 @@ fn main() -> u8 {
   claim cli.read<Options> failed _ or run called
   claim every run(_) returned code { result == code }
 
+  // A run that was stopped can't be taken for one that ended well.
+  claim if run failed _ { result == 3 or result == 5 }
+
   options = cli.read<Options>("wing") catch e { return cli.report(e) }
   run(options) catch e {
     match e {
