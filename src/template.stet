@@ -26,6 +26,11 @@ pub fn draw(fit: Fit, chord: rib.Chord, paper: Paper) -> Template {
     }
   }
 
+  // Nothing that a sheet adds, such as a frame or a ruler, can be taken for that line.
+  claim before pdf.document(_, _, _, pages) {
+    every page in pages { cuts_nothing(page) }
+  }
+
   // No part of that line is clipped away, or left where a printer can't reach.
   claim before pdf.document(page_size, _, reach, pages) {
     page_size == Spot { x: paper.width, y: paper.height }
@@ -64,6 +69,10 @@ fn title_for(fit: Fit, chord: rib.Chord) -> Text {
 spec fn cuts_out(drawing: Drawing, outline: Rib) -> Bool {
   drawing.lines.filter(line => line.pen == :cut) is [line]
     and line.spots == outline.upper + outline.lower.reversed()[1..]
+}
+
+spec fn cuts_nothing(page: Drawing) -> Bool {
+  every line in page.lines { line.pen != :cut }
 }
 
 // The spot is in the smallest box round the rib, as are the straight pieces between its points.
@@ -127,7 +136,7 @@ fn all_sheets(layout: Layout, title: Str) -> List<Drawing> {
     }
   }
 
-  claim every page in result { has_label(page, title) }
+  claim every page in result { has_label(page, title) and cuts_nothing(page) }
 
   var pages = List<Drawing>()
   for row in 0..layout.bottoms.size {
@@ -149,7 +158,7 @@ spec fn has_label(page: Drawing, text: Str) -> Bool {
 // Rows count from the top, as the sheets will lie on a table.
 fn sheet(layout: Layout, row: Int, column: Int, title: Str) -> Drawing {
   claim shows_from(result, layout.lefts[column], layout.bottoms[layout.bottoms.size - 1 - row])
-  claim has_label(result, title)
+  claim has_label(result, title) and cuts_nothing(result)
 
   rows = layout.bottoms.size
   columns = layout.lefts.size
