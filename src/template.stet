@@ -1,6 +1,6 @@
 // Draws a rib at full size, on as many sheets as it takes.
 import ./figures
-import ./pdf { Drawing, Window }
+import ./pdf { Drawing, Label, Window }
 import ./rib { Rib, Spot }
 import ./search { Fit }
 import ./sheets { Paper, Span, clearance, window_bottom, window_height, window_left, window_width }
@@ -47,7 +47,9 @@ pub fn draw(fit: Fit, chord: rib.Chord, paper: Paper) -> Template {
   // A template of the nearest shape says so on every sheet.
   claim before pdf.document(_, _, _, pages) {
     fit.is_close() or every page in pages {
-      any label in page.labels { label.text.ends_with("NOT the shape asked for)") }
+      any label in page.labels {
+        label.text.ends_with("NOT the shape asked for)") and is_legible(label)
+      }
     }
   }
 
@@ -89,6 +91,15 @@ spec fn prints(page: Drawing, spot: Spot, paper: Paper) -> Bool {
     and from.y < spot.y < from.y + size.y
     and 10_000 <= at.x <= paper.width - 10_000 - size.x
     and 10_000 <= at.y <= paper.height - 10_000 - size.y
+}
+
+// On any paper, the label is at least 3 mm high, and starts above the window's left corner, where a
+// printer can reach. Its length depends on the font, so that's left out.
+spec fn is_legible(label: Label) -> Bool {
+  label.height >= 3_000
+    and label.at.x == window_left
+    and label.at.y > window_bottom + window_height
+    and every paper: Paper { label.at.y + label.height <= paper.height - 10_000 }
 }
 
 fn lay_out(outline: Rib) -> Layout {
@@ -152,7 +163,7 @@ spec fn shows_from(page: Drawing, left: Int, bottom: Int) -> Bool {
 }
 
 spec fn has_label(page: Drawing, text: Str) -> Bool {
-  any label in page.labels { label.text == text }
+  any label in page.labels { label.text == text and is_legible(label) }
 }
 
 // Rows count from the top, as the sheets will lie on a table.
