@@ -6,6 +6,8 @@
 - **Does offering the nearest shape include drawing it?** Not unless the user asks with
   `--accept-nearest`, since a template that looks right might be cut without the message being read.
 - **When do the two figures for lift agree?** Taken as lift coefficients within 0.0005 of each other.
+- **May a template replace an older file without asking?** Taken as yes. So drawing a root rib and
+  then a tip rib without `--out` leaves only the tip's.
 
 ## Rules that must always hold
 1. My template prints at the chord that I asked for, with none of it off the paper.
@@ -30,5 +32,7 @@
 - Lift in newtons is per meter of span, in air of 1.225 kg per cubic meter.
 - Lift is withheld angle by angle. That happens to sections under about 0.2% thick, or under about
   1% when the camber nears 50%.
-- A template replaces any file of the same name. A run that draws none leaves an older one as it was.
-- A template of the nearest shape says so on every sheet.
+- A run that draws no template leaves an older one as it was.
+- A template is saved to a file. A named pipe is refused, and on /dev/stdout it's mixed with the report.
+- A template of the nearest shape says so on every sheet, in the margin that's trimmed off when
+  sheets are joined.

@@ -22,7 +22,7 @@ The lift is for ideal flow, which leaves out drag and stall, so a real wing does
 |-|-|
 | 0 | The report is printed and the template is saved. |
 | 1 | No circle is close enough. The report is for the nearest, which `--accept-nearest` will draw. |
-| 2 | There's a mistake on the command line. |
+| 2 | There's a mistake on the command line, or one of the files from out/ is missing. |
 | 3 | The report or the template couldn't be written. |
 | 4 | The template is saved, but some lift is withheld, as pressure and circulation disagree. |
 | 5 | A point didn't map back to the circle, so nothing is reported or saved. No input is known to do this. |
@@ -54,7 +54,8 @@ formulas, the complex arithmetic, and that the starting points lie on the circle
 
 **Only tested**
 - The search finds a close enough shape if any circle gives one, even at the edge of what circles
-  can give, and otherwise offers a near one. That may not be the very nearest.
+  can give, and otherwise offers a near one. That may not be the very nearest. NOTES.md says which
+  circles don't count.
 - The lift matches textbook formulas, in the printed table too, and a separate panel method that's
   run on the template's outline.
 - Generated drawings read back from the PDF unchanged. A script also reads the built program's PDF,
