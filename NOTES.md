@@ -1,27 +1,31 @@
 # Notes
 
 ## Open questions about the spec
-- **How close is "close enough"?** Taken as 0.02% of the chord, in thickness and in camber. That's
-  0.04 mm on a 200 mm rib, which is finer than a knife cut.
-- **Does offering the nearest shape include drawing it?** Not unless the user asks with
-  `--accept-nearest`, since a template that looks right might be cut without the message being read.
-- **When do the two figures for lift agree?** Taken as lift coefficients within 0.0005 of each other.
-- **May a template replace an older file without asking?** Taken as yes. So drawing a root rib and
-  then a tip rib without `--out` leaves only the tip's.
+- **How many sheets may be joined, so that more ribs fit?** Taken as no more rows than the tallest of
+  those ribs needs alone, and no more columns than the longest needs. So two 600 mm ribs that are each
+  80 mm tall get a row of three sheets each. Joining rows as well would sometimes save paper, but
+  would run a seam along a rib.
+- **Between what are ribs 5 to 12 mm apart?** Taken as from the lowest point of one to the highest of
+  the next, with their dashed ends counted.
 
 ## Rules that must always hold
-1. My template prints at the chord that I asked for, with none of it off the paper.
+1. Every rib prints at its own chord, and every notch and cut at the size I gave, with none of it off
+   the paper or over another rib.
 2. I never get a template of another thickness or camber unless I asked for the nearest one.
 3. I'm told when no circle gives my shape, and what the nearest one is.
 4. I'm never shown a lift figure on which pressure and circulation disagree.
 5. Nothing is drawn or added up from a point that didn't map back to where it started on the circle.
 6. Every report reminds me that ideal flow leaves out drag and stall.
+7. I never get a template with a rib that lacks 1 mm of wood: along the chord between its ends, and
+   between a notch and either end; from a notch's floor to the opposite surface; and between two
+   notches, along the chord or, for a top and a bottom one, from floor to floor.
+8. Apart from its notches and cut ends, every rib is the section in the report.
 
 ## Other rules
 - The chord runs from the trailing edge to the point farthest from it. Thickness, camber and the
   angle of attack are all measured from that line. Negative camber bows downward.
 - Thickness and camber are the greatest along the chord. Where they fall can't be chosen, and the
-  trailing edge is drawn as the mapping gives it, with no thickness.
+  trailing edge has no thickness unless it's cut off.
 - "Nearest" weighs a miss in thickness and one in camber equally. If the nearest isn't close enough
   but a slightly farther one is, that one is used.
 - An outline that hooks back under itself doesn't count as a section, so camber stops short of 50%.
@@ -29,10 +33,26 @@
   its two surfaces. That only rules out the thinnest plates with over 49.8% of camber.
 - The chord is from 1 to 10,000 mm, to at most three decimals. Thickness is from 0 to 100%, camber
   from -100 to 100%, an angle from -90 to 90 degrees, and the speed above 0 and up to 100 m/s.
-- Lift in newtons is per meter of span, in air of 1.225 kg per cubic meter.
+- A set has 2 to 50 ribs, with chords from 1 to 1,000 mm. They step evenly from `--chord` to
+  `--tip-chord`, each rounded to 0.001 mm, halves up.
+- An edge strip, and a spar's width and depth, are above 0 and up to 100 mm. A spar's center is from
+  0 to 100% of the rib's whole chord. All have at most three decimals.
+- A notch's depth counts from the top surface's lowest point across it, or the bottom's highest.
+- Wood along the chord is measured exactly, before a notch is moved to the nearest 0.001 mm to be
+  drawn. Heights are measured on the drawn line, and rounded to 0.001 mm toward less wood.
+- If a rib lacks wood, the message names the first such rib and one thing that doesn't fit. Exit
+  code 1 comes before 6, and 6 before 4.
+- The table of ribs is printed if `--ribs` or any wood is given, except with exit code 1 or 6. Its
+  Nose and Tail are the heights of the cut ends, or 0.0 if uncut.
+- Lift in newtons is per meter of span, in air of 1.225 kg per cubic meter. If the tip chord differs,
+  it's for the mean of the two chords, rounded as above. The rest of the report describes rib 1.
+- Ribs lie 6 mm apart, in order, with their noses in line. As many share a sheet, or joined sheets, as
+  fit. One that's up to 235 mm long and 145 mm tall is always whole on one sheet.
+- With `--ribs` or any wood, each rib's number and chord are written under its nose. In a set, each
+  sheet's title says which ribs it's for, and only sheets with the same title are joined.
 - Lift is withheld angle by angle. That happens to sections under about 0.2% thick, or under about
   1% when the camber nears 50%.
-- A run that draws no template leaves an older one as it was.
+- A template replaces an older file without asking. A run that draws none leaves that file as it was.
 - A template is saved to a file. A named pipe is refused, and on /dev/stdout it's mixed with the report.
 - A template of the nearest shape says so on every sheet, in the margin that's trimmed off when
   sheets are joined.
