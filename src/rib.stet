@@ -59,3 +59,13 @@ fn share_of(chord: Chord, share: F64) -> Int {
 
   (share * F64(chord.units)).round().to_int() else panic("a share of a chord fits in an Int")
 }
+
+// Returns the place on a surface that's `x` behind the nose.
+pub fn spot_at(line: [Spot], x: Int, rounding: Round) -> Spot {
+  after = line.find_where(spot => spot.x > x) else panic("x is ahead of the trailing edge")
+  from = line[after - 1]
+  to = line[after]
+  rise = (to.y - from.y).mul_div(x - from.x, to.x - from.x, rounding)
+    else panic("a share of a rise fits in an Int")
+  Spot { x, y: from.y + rise }
+}
