@@ -59,6 +59,8 @@ pub fn CutRib.offcuts(self) -> List<List<Spot>> {
   offcuts
 }
 
+pub fn CutRib.drawn_spots(self) -> List<Spot> { @outline() + @offcuts().flat_map(line => line) }
+
 // Both are 0 for an end that isn't cut.
 pub fn CutRib.nose_height(self) -> Int {
   if @wood.leading_edge is none { 0 } else { @height_at(@front()) }

@@ -11,7 +11,9 @@ pub fn fixed(value: F64, places: Int) -> Text {
 
 pub fn percent(share: F64) -> Text { "{fixed(100.0 * share, 2)}%" }
 
-pub fn length(value: Millimeters) -> Text { "{value.text().without_trailing_zeros()} mm" }
+pub fn exact(value: Millimeters) -> Text { value.text().without_trailing_zeros() }
+
+pub fn length(value: Millimeters) -> Text { "{exact(value)} mm" }
 
 pub fn describe(shape: Shape) -> Text {
   "{percent(shape.thickness)} thick with {percent(shape.camber)} camber"

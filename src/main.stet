@@ -2,37 +2,51 @@
 import cli
 import io
 import system
+import ./cutting { CutRib }
 import ./figures
 import ./joukowski
 import ./lift { Degrees, Wing }
 import ./report { Report, Speed }
 import ./rib { Chord }
+import ./rib_set { Misfit }
 import ./search { Fit }
 import ./section { Section, Shape }
 import ./sheets { Paper }
 import ./template
+import ./wood { Wood, WoodSize }
 
 // Finds a Joukowski wing section for a model glider, estimates its ideal lift and draws a rib.
 data Options {
-  thickness: Thickness,   // greatest thickness, as a percentage of the chord
-  camber: Camber,         // greatest camber, as a percentage of the chord
-  chord: Chord,           // from the nose to the trailing edge, in millimeters
-  angles: List<Degrees>,  // an angle of attack for the table, in place of -4, -2 ... 10
-  speed: Speed = 10.0,    // airspeed, in meters per second
-  out: cli.File?,         // where to save the template, in place of rib.pdf
-  paper: Paper = :a4,     // the paper to print it on
-  accept_nearest: Bool,   // if no circle gives this shape, draw the nearest one
+  thickness: Thickness,      // greatest thickness, as a percentage of the chord
+  camber: Camber,            // greatest camber, as a percentage of the chord
+  chord: Chord,              // from the nose to the trailing edge, in millimeters
+  leading_edge: WoodSize?,   // cut this much off the nose, for a strip
+  trailing_edge: WoodSize?,  // cut this much off the tail, for a strip
+  angles: List<Degrees>,     // an angle of attack for the table, in place of -4, -2 ... 10
+  speed: Speed = 10.0,       // airspeed, in meters per second
+  out: cli.File?,            // where to save the template, in place of rib.pdf
+  paper: Paper = :a4,        // the paper to print it on
+  accept_nearest: Bool,      // if no circle gives this shape, draw the nearest one
 }
 
 Options is cli.Cli {
   thickness as "-t --thickness PERCENT",
   camber as "-c --camber PERCENT",
   chord as "--chord MM",
+  leading_edge as "--leading-edge MM",
+  trailing_edge as "--trailing-edge MM",
   angles as "-a --angle DEGREES",
   speed as "--speed M/S",
   out as "-o --out FILE",
   paper as "--paper"
 }
+
+fn Options.wood(self) -> Wood {
+  Wood { leading_edge: @leading_edge, trailing_edge: @trailing_edge }
+}
+
+// A plain run draws one whole rib, with no table of ribs.
+fn Options.is_plain(self) -> Bool { @wood() == Wood {} }
 
 type Thickness = F64 where 0.0 <= it <= 100.0, "has to be from 0 to 100 percent"
 type Camber = F64 where -100.0 <= it <= 100.0, "has to be from -100 to 100 percent"
@@ -45,6 +59,7 @@ table Trouble    | exit_code: u8 {
   write_failed   | 3
   lift_withheld  | 4
   point_strayed  | 5
+  does_not_fit   | 6
 }
 
 fn complain(trouble: Trouble, message: Str) -> u8 {
@@ -94,9 +109,18 @@ fn no_close_shape(fit: Fit) -> Text {
     + "No template was written. To draw that one, add --accept-nearest."
 }
 
+fn does_not_fit(misfit: Misfit) -> Text {
+  place = match misfit.shortage {
+    :between_ends => "between its two ends as cut"
+  }
+
+  "rib {misfit.number}, with a chord of {figures.length(misfit.chord)}, would have less than 1 mm "
+    + "of wood {place}. No template was written."
+}
+
 // Returns a line that says what was saved.
-fn save_template(fit: Fit, options: Options) -> Text {
-  drawn = template.draw(fit, options.chord, options.paper)
+fn save_template(fit: Fit, ribs: [CutRib], options: Options) -> Text {
+  drawn = template.draw(fit, ribs[0], options.paper)
   path: Path = if options.out is some(file) { file.path() } else { "rib.pdf" }
   io.save(path, drawn.file)
   "The template is in {options.out?.text() else "rib.pdf"}, on "
@@ -106,8 +130,16 @@ fn save_template(fit: Fit, options: Options) -> Text {
 
 fn run(options: Options) -> u8 {
   // Nobody gets a template of another size or shape without asking for it.
-  claim before template.draw(fit, chord, _) {
-    chord == options.chord and (options.accept_nearest or is_as_asked(fit.section.shape(), options))
+  claim before template.draw(fit, cut, _) {
+    cut.whole.chord == options.chord
+      and (options.accept_nearest or is_as_asked(fit.section.shape(), options))
+  }
+
+  // What's drawn is the section in the report, cut for the wood that was given.
+  claim before template.draw(fit, cut, _) {
+    any rib_set.cut_all(section, _, wood) returned ribs {
+      identical(section, fit.section) and wood == options.wood() and ribs == [cut]
+    }
   }
 
   claim before template.draw(fit, _, _) { Section.confirm_round_trip(fit.section) returned _ }
@@ -133,11 +165,16 @@ fn run(options: Options) -> u8 {
       and output.starts_with(findings.text())
   }
 
-  // A shape that's close enough, or accepted, is saved. Any other is refused with exit code 1.
+  // A shape that's close enough, or accepted, is saved, unless its ribs are refused with exit
+  // code 6. Any other shape is refused with exit code 1.
   claim if succeeds {
     last analyze returned findings
       and if options.accept_nearest or is_as_asked(findings.fit.section.shape(), options) {
-        io.save returned _ and result == if findings.has_all_lift() { 0 } else { 4 }
+        if rib_set.cut_all failed _ {
+          io.save never called and result == 6
+        } else {
+          io.save returned _ and result == if findings.has_all_lift() { 0 } else { 4 }
+        }
       } else {
         io.save never called and result == 1
       }
@@ -154,7 +191,12 @@ fn run(options: Options) -> u8 {
     return complain(:no_close_shape, no_close_shape(findings.fit))
   }
 
-  io.write_stdout("\n{save_template(findings.fit, options)}\n")
+  ribs = rib_set.cut_all(findings.fit.section, [options.chord], options.wood()) catch misfit {
+    return complain(:does_not_fit, does_not_fit(misfit))
+  }
+
+  if not options.is_plain() { io.write_stdout("\n{findings.rib_table(ribs)}") }
+  io.write_stdout("\n{save_template(findings.fit, ribs, options)}\n")
   if not findings.has_all_lift() {
     return complain(:lift_withheld, "lift is withheld where pressure and circulation disagree")
   }

@@ -184,6 +184,18 @@ test "a number that's out of range is refused" with scenarios {
       "--speed: has to be above 0 and at most 100 meters per second",
     ),
     ("-t 12 -c 4", "--chord is needed"),
+    (
+      "-t 12 -c 4 --chord 180 --leading-edge 0",
+      "--leading-edge: has to be above 0 and at most 100 millimeters",
+    ),
+    (
+      "-t 12 -c 4 --chord 180 --trailing-edge 100.001",
+      "--trailing-edge: has to be above 0 and at most 100 millimeters",
+    ),
+    (
+      "-t 12 -c 4 --chord 180 --trailing-edge 5.0001",
+      "--trailing-edge has to be a number with at most 3 decimal places",
+    ),
   )
   with_tool(() => {
     expect run_command(arguments)
@@ -269,5 +281,46 @@ test "whatever fails, there's the old template or the new one, and never a part"
   with_tool(() => {
     write_file("rib.pdf", "an older template")
     check_all_or_nothing("-t 9 -c 0 --chord 100 -a 0")
+  })
+}
+
+const rib_heading = "Rib  Chord (mm)  Thickness (mm)  Nose (mm)  Tail (mm)"
+const end_of_caution = "where this table just keeps rising.\n"
+
+test "cut ends add a table of their heights, and change nothing else in the report" with scenarios {
+  with_tool(() => {
+    plain = run_command("-t 12 -c 4 --chord 225").stdout
+    table = "{rib_heading}\n  1         225            27.0       13.0        2.8\n"
+    expect run_command("-t 12 -c 4 --chord 225 --leading-edge 6 --trailing-edge 24")
+      == CommandResult { stdout: plain.replace("The template is", "{table}\nThe template is") }
+    expect saved("rib.pdf").contains("\n201.000 ")
+  })
+}
+
+test "ends that leave under 1 mm are refused, and the older template stays" with scenarios {
+  with_tool(() => {
+    write_file("rib.pdf", "an older template")
+    outcome = run_command("-t 12 -c 4 --chord 50 --leading-edge 20 --trailing-edge 29.001")
+    expect outcome.exit_code == 6 and outcome.stdout.ends_with(end_of_caution)
+    expect outcome.stderr
+      == "wing: rib 1, with a chord of 50 mm, would have less than 1 mm of wood between its two "
+        + "ends as cut. No template was written.\n"
+    expect saved("rib.pdf") == "an older template"
+  })
+}
+
+test "exit code 1 comes before 6, and 6 before 4, and an accepted shape has to fit" with scenarios {
+  (arguments, exit_code) = each(
+    ("-t 40 -c 60 --chord 100 -a 0 --trailing-edge 10", 1),
+    ("-t 40 -c 60 --chord 100 -a 0 --trailing-edge 100", 1),
+    ("-t 40 -c 60 --chord 100 -a 0 --trailing-edge 100 --accept-nearest", 6),
+    ("-t 0 -c 4 --chord 100 -a 5 --trailing-edge 100", 6),
+    ("-t 0 -c 4 --chord 100 -a 5 --trailing-edge 10", 4),
+  )
+  with_tool(() => {
+    outcome = run_command(arguments)
+    expect outcome.exit_code == u8(exit_code)
+    expect outcome.stdout.contains(rib_heading) == (exit_code == 4)
+    expect (read_file("rib.pdf") is not none) == (exit_code == 4)
   })
 }

@@ -1,5 +1,6 @@
-// The text that's printed: the section that was found, and its table of lift.
+// The text that's printed: the section that was found, and its tables of lift and of ribs.
 import unicode
+import ./cutting { CutRib }
 import ./figures { fixed, percent }
 import ./joukowski
 import ./lift { Lift }
@@ -140,4 +141,21 @@ fn Report.lift_cells(self, shown: Lift) -> List<Text> {
 fn Report.newtons(self, coefficient: F64) -> F64 {
   chord_in_meters = F64(@chord.units) / 1e6
   coefficient * 0.5 * air_density * @speed * @speed * chord_in_meters
+}
+
+pub fn Report.rib_table(self, ribs: [CutRib]) -> Text {
+  var cells: List<List<Text>> = [["Rib", "Chord (mm)", "Thickness (mm)", "Nose (mm)", "Tail (mm)"]]
+  for at, cut in ribs { cells.push(@rib_cells(at + 1, cut)) }
+  unicode.format_table(cells, [:right, :right, :right, :right, :right])
+}
+
+fn Report.rib_cells(self, number: Int, cut: CutRib) -> List<Text> {
+  chord = cut.whole.chord
+  [
+    "{number}",
+    figures.exact(chord),
+    fixed(@fit.found.thickness * F64(chord.units) / 1000.0, 1),
+    fixed(F64(cut.nose_height()) / 1000.0, 1),
+    fixed(F64(cut.tail_height()) / 1000.0, 1),
+  ]
 }

@@ -1,7 +1,8 @@
 // Draws a rib at full size, on as many sheets as it takes.
+import ./cutting { CutRib }
 import ./figures
 import ./pdf { Drawing, Label, Window }
-import ./rib { Rib, Spot }
+import ./rib { Spot }
 import ./search { Fit }
 import ./sheets { Paper, Span, clearance, window_bottom, window_height, window_left, window_width }
 
@@ -14,17 +15,13 @@ data Layout { lefts: List<Int>, bottoms: List<Int> }
 
 pub data Template { file: Text, sheet_count: Int }
 
-pub fn draw(fit: Fit, chord: rib.Chord, paper: Paper) -> Template {
+pub fn draw(fit: Fit, cut: CutRib, paper: Paper) -> Template {
   claim any pdf.document(_, _, _, pages) returned file {
     result.file == file and result.sheet_count == pages.size
   }
 
-  // There's one line to cut, and it's the outline of this section at this chord.
-  claim before pdf.document(_, figure, _, _) {
-    any Rib.of(section, _) returned outline {
-      identical(section, fit.section) and outline.chord == chord and cuts_out(figure, outline)
-    }
-  }
+  // There's one line to cut, and it's this rib's outline.
+  claim before pdf.document(_, figure, _, _) { cuts_out(figure, cut) }
 
   // Nothing that a sheet adds, such as a frame or a ruler, can be taken for that line.
   claim before pdf.document(_, _, _, pages) {
@@ -34,12 +31,10 @@ pub fn draw(fit: Fit, chord: rib.Chord, paper: Paper) -> Template {
   // No part of that line is clipped away, or left where a printer can't reach.
   claim before pdf.document(page_size, _, reach, pages) {
     page_size == Spot { x: paper.width, y: paper.height }
-      and reach > chord.units
-      and every Rib.of(_, _) returned outline {
-        every spot: Spot {
-          if is_in_bounds(spot, outline) {
-            any page in pages { prints(page, spot, paper) }
-          }
+      and reach > cut.whole.chord.units
+      and every spot: Spot {
+        if is_in_bounds(spot, cut) {
+          any page in pages { prints(page, spot, paper) }
         }
       }
   }
@@ -53,10 +48,10 @@ pub fn draw(fit: Fit, chord: rib.Chord, paper: Paper) -> Template {
     }
   }
 
-  outline = Rib.of(fit.section, chord)
-  pages = all_sheets(lay_out(outline), title_for(fit, chord))
+  chord = cut.whole.chord
+  pages = all_sheets(lay_out(cut), title_for(fit, chord))
   page_size = Spot { x: paper.width, y: paper.height }
-  file = pdf.document(page_size, figure(outline), chord.units + clearance, pages)
+  file = pdf.document(page_size, figure(cut), chord.units + clearance, pages)
   Template { file, sheet_count: pages.size }
 }
 
@@ -67,10 +62,9 @@ fn title_for(fit: Fit, chord: rib.Chord) -> Text {
   if fit.is_close() { title } else { title + " (the nearest found, NOT the shape asked for)" }
 }
 
-// The only line in the cutting pen goes from the nose over the top, and back along the underside.
-spec fn cuts_out(drawing: Drawing, outline: Rib) -> Bool {
-  drawing.lines.filter(line => line.pen == :cut) is [line]
-    and line.spots == outline.upper + outline.lower.reversed()[1..]
+// The only line in the cutting pen is the rib's outline.
+spec fn cuts_out(drawing: Drawing, cut: CutRib) -> Bool {
+  drawing.lines.filter(line => line.pen == :cut) is [line] and line.spots == cut.outline()
 }
 
 spec fn cuts_nothing(page: Drawing) -> Bool {
@@ -78,10 +72,10 @@ spec fn cuts_nothing(page: Drawing) -> Bool {
 }
 
 // The spot is in the smallest box round the rib, as are the straight pieces between its points.
-spec fn is_in_bounds(spot: Spot, outline: Rib) -> Bool {
-  0 <= spot.x <= outline.chord.units
-    and (any point in outline.upper + outline.lower { point.y <= spot.y })
-    and (any point in outline.upper + outline.lower { point.y >= spot.y })
+spec fn is_in_bounds(spot: Spot, cut: CutRib) -> Bool {
+  0 <= spot.x <= cut.whole.chord.units
+    and (any point in cut.drawn_spots() { point.y <= spot.y })
+    and (any point in cut.drawn_spots() { point.y >= spot.y })
 }
 
 // The page shows that spot of the figure, in a window that's at least 10 mm from the paper's edges.
@@ -102,17 +96,17 @@ spec fn is_legible(label: Label) -> Bool {
     and every paper: Paper { label.at.y + label.height <= paper.height - 10_000 }
 }
 
-fn lay_out(outline: Rib) -> Layout {
-  claim every spot in outline.upper + outline.lower { is_shown(spot, result) }
+fn lay_out(cut: CutRib) -> Layout {
+  claim every spot in cut.drawn_spots() { is_shown(spot, result) }
   claim every spot: Spot {
-    if is_in_bounds(spot, outline) { is_shown(spot, result) }
+    if is_in_bounds(spot, cut) { is_shown(spot, result) }
   }
 
-  heights = (outline.upper + outline.lower).map(spot => spot.y)
+  heights = cut.drawn_spots().map(spot => spot.y)
   low = heights.min() else panic("a rib has points")
   high = heights.max() else panic("a rib has points")
   Layout {
-    lefts: sheets.window_starts(Span { low: 0, high: outline.chord.units }, window_width),
+    lefts: sheets.window_starts(Span { low: 0, high: cut.whole.chord.units }, window_width),
     bottoms: sheets.window_starts(Span { low, high }, window_height),
   }
 }
@@ -122,19 +116,20 @@ spec fn is_shown(spot: Spot, layout: Layout) -> Bool {
     and (any bottom in layout.bottoms { bottom < spot.y < bottom + window_height })
 }
 
-// The line to cut, over the chord line, which has a tick at each tenth for placing spars.
-fn figure(outline: Rib) -> Drawing {
-  claim cuts_out(result, outline)
+// The line to cut, over the ends that come off and the chord line, which has a tick at each tenth.
+fn figure(cut: CutRib) -> Drawing {
+  claim cuts_out(result, cut)
 
   var drawing = Drawing.new()
-  length = outline.chord.units
+  length = cut.whole.chord.units
   drawing.line(:dashed, [Spot { x: 0, y: 0 }, Spot { x: length, y: 0 }])
   for tenth in 1..10 {
     x = length * tenth / 10
     drawing.line(:guide, [Spot { x, y: -1_000 }, Spot { x, y: 1_000 }])
   }
 
-  drawing.line(:cut, outline.upper + outline.lower.reversed()[1..])
+  for offcut in cut.offcuts() { drawing.line(:dashed, offcut) }
+  drawing.line(:cut, cut.outline())
   drawing
 }
 

@@ -1,6 +1,12 @@
+import ./rib { Rib }
 import ./section { Shape }
+import ./wood { Wood }
 
 fn usual_fit() -> Fit { search.nearest(Shape { thickness: 0.12, camber: 0.04 }) }
+
+fn draw_whole(fit: Fit, chord: rib.Chord, paper: Paper) -> Template {
+  draw(fit, CutRib.of(Rib.of(fit.section, chord), Wood {}), paper)
+}
 
 // Reads back the places on the line that's drawn with the cutting pen, in millimeters.
 fn cut_line(file: Str) -> List<(F64, F64)> {
@@ -14,7 +20,7 @@ fn cut_line(file: Str) -> List<(F64, F64)> {
 test "the line to cut is closed, and has the chord, thickness and camber that were asked for" {
   chord = each(rib.Chord.of(20), rib.Chord.of(180.975), rib.Chord.of(10_000)) else panic("in range")
   length = F64(chord.units) / 1000.0
-  line = cut_line(draw(usual_fit(), chord, :a4).file)
+  line = cut_line(draw_whole(usual_fit(), chord, :a4).file)
   expect line.first() == (0.0, 0.0) and line.last() == (0.0, 0.0)
   expect line.map(place => place.0).min() == 0.0
   expect line.map(place => place.0).max() == length
@@ -38,9 +44,9 @@ test "the line to cut is closed, and has the chord, thickness and camber that we
 
 test "a rib takes more sheets when it outgrows one, and is never shrunk" {
   fit = usual_fit()
-  expect draw(fit, 235, :a4).sheet_count == 1
-  expect draw(fit, 235.001, :a4).sheet_count == 2
-  expect draw(fit, 1_500, :letter).sheet_count == 7 * 2
+  expect draw_whole(fit, 235, :a4).sheet_count == 1
+  expect draw_whole(fit, 235.001, :a4).sheet_count == 2
+  expect draw_whole(fit, 1_500, :letter).sheet_count == 7 * 2
 }
 
 test "the sheets run from the top left, and each shows the next part of the rib" {
@@ -54,8 +60,15 @@ test "the sheets run from the top left, and each shows the next part of the rib"
 }
 
 test "a template says what it is, and warns if that isn't what was asked for" {
-  expect draw(usual_fit(), 180, :a4).file
+  expect draw_whole(usual_fit(), 180, :a4).file
     .contains("(Wing rib: 180 mm chord, 12.00% thick with 4.00% camber)")
-  expect draw(search.nearest(Shape { thickness: 0.4, camber: 0.6 }), 180, :a4).file
+  expect draw_whole(search.nearest(Shape { thickness: 0.4, camber: 0.6 }), 180, :a4).file
     .contains(`37.27% thick with 44.48% camber \(the nearest found, NOT the shape asked for\)`)
+}
+
+test "the ends that come off are dashed, so the whole chord shows" {
+  cut = CutRib.of(Rib.of(usual_fit().section, 200), Wood { leading_edge: 6, trailing_edge: 24 })
+  dashed = figure(cut).lines.filter(line => line.pen == :dashed).map(line => line.spots)
+  expect dashed == [[Spot { x: 0, y: 0 }, Spot { x: 200_000, y: 0 }]] + cut.offcuts()
+  expect dashed[1].has(Spot { x: 0, y: 0 }) and dashed[2].has(Spot { x: 200_000, y: 0 })
 }

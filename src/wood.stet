@@ -1,8 +1,7 @@
 // The strips that a rib has to make room for. They're the same size on every rib.
 import ./rib { Millimeters }
 
-pub type WoodSize = Millimeters
-  where 0 < it <= 100, "has to be above 0 and at most 100 millimeters"
+pub type WoodSize = Millimeters where 0 < it <= 100, "has to be above 0 and at most 100 millimeters"
 
 pub data Wood { leading_edge: WoodSize? = none, trailing_edge: WoodSize? = none }
 
