@@ -1,15 +1,6 @@
-import ./complex { Complex }
-import ./joukowski { Circle }
 import ./rib { Chord }
-import ./section { Section }
+import ./samples { sample_rib }
 import ./wood { WoodSize }
-
-// It's about 12% thick, with 4% of camber.
-fn sample_rib(chord: Chord) -> Rib {
-  section = Section.of(Circle { center: Complex { re: -0.10146, im: 0.08964 } })
-    else panic("this circle gives a wing")
-  Rib.of(section, chord)
-}
 
 test "with no wood, a rib is whole, however small it is" (chord: Chord) {
   whole = sample_rib(chord)

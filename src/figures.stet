@@ -11,7 +11,7 @@ pub fn fixed(value: F64, places: Int) -> Text {
 
 pub fn percent(share: F64) -> Text { "{fixed(100.0 * share, 2)}%" }
 
-pub fn exact(value: Millimeters) -> Text { value.text().without_trailing_zeros() }
+pub fn exact<D: Decimal>(value: D) -> Text { value.text().without_trailing_zeros() }
 
 pub fn length(value: Millimeters) -> Text { "{exact(value)} mm" }
 
