@@ -1,5 +1,4 @@
-import ./rib { Chord }
-import ./samples { sample_rib }
+import ./samples { sample_rib, spar }
 import ./wood { WoodSize }
 
 test "with no wood, a rib is whole, however small it is" (chord: Chord) {
@@ -59,4 +58,66 @@ test "exactly 1 mm between the ends is enough" {
 
   expect CutRib.of(sample_rib(1), Wood { leading_edge: 0.001 }) fails :between_ends
   expect CutRib.of(sample_rib(50), Wood { trailing_edge: 100 }) fails :between_ends
+}
+
+fn wood_with(spars: Str) -> Wood {
+  Wood { leading_edge: 6, trailing_edge: 24, spars: spars.words().map(text => spar(text)) }
+}
+
+fn shortage_with(spars: Str) -> Shortage? {
+  _ = CutRib.of(sample_rib(200), wood_with(spars)) catch shortage { return shortage }
+  none
+}
+
+test "notches are cut in order along each surface, however they were given" {
+  cut = CutRib.of(sample_rib(200), wood_with("top,50,4,2 bottom,20,6,1 top,25,5,3 bottom,40,2,2"))
+  outline = cut.outline()
+  var sides = List<Int>()
+  for at in 1..outline.size {
+    if outline[at].x == outline[at - 1].x { sides.push(outline[at].x / 100) }
+  }
+
+  expect sides == [475, 525, 980, 1020, 1760, 810, 790, 430, 370, 60]
+  expect cut.edge(:top).filter(spot => 47_500 <= spot.x <= 52_500) == cut.notches[2].corners()
+}
+
+test "a notch may come exactly 1 mm from a cut end, and no nearer" {
+  expect shortage_with("top,4,2,1 top,87,2,0.1") is none
+  expect shortage_with("top,4,2.001,1") == :ahead_of_notch(spar("top,4,2.001,1"))
+  expect shortage_with("top,87,2.001,0.1") == :behind_notch(spar("top,87,2.001,0.1"))
+  expect shortage_with("bottom,1,1,1") is :ahead_of_notch(_)
+  expect shortage_with("bottom,95,1,1") is :behind_notch(_)
+}
+
+test "a notch has to keep clear of an end that isn't cut, too" {
+  whole = sample_rib(200)
+  expect CutRib.of(whole, Wood { spars: [spar("top,1,2,1")] }).notches.size == 1
+  expect CutRib.of(whole, Wood { spars: [spar("top,0,2,1")] }) fails :ahead_of_notch(_)
+  expect CutRib.of(whole, Wood { spars: [spar("top,100,2,1")] }) fails :behind_notch(_)
+}
+
+// The second has 0.9995 mm, which would be drawn as 1.
+test "two notches may be exactly 1 mm apart, and no nearer" {
+  expect shortage_with("top,25,5,3 top,28,5,3") is none
+  expect shortage_with("top,25,5,3 top,28,5.001,3") is :between_notches(_, _)
+  expect shortage_with("bottom,28,5.001,3 top,60,2,1 bottom,25,5,3") is :between_notches(_, _)
+  expect shortage_with("top,25,5,3 top,25,5,3") is :between_notches(_, _)
+  expect shortage_with("top,25,20,1 top,25,2,9") is :between_notches(_, _)
+}
+
+test "a floor may come exactly 1 mm from the opposite surface, or the opposite floor" {
+  whole = sample_rib(200)
+  room = Notch.of(whole, spar("top,25,5,1")).wood_beyond(whole)
+  deepest = rib.Millimeters.units(room)
+  (side, opposite) = each(("top", "bottom"), ("bottom", "top"))
+  expect shortage_with("{side},25,5,{deepest}") is none
+  expect shortage_with("{side},25,5,{deepest + 0.001}") is :beyond_floor(_)
+  expect shortage_with("{side},25,5,{deepest - 10} {opposite},25,5,10") is none
+  expect shortage_with("{side},25,5,{deepest - 10} {opposite},25,5,10.001")
+    is :between_notches(_, _)
+}
+
+test "a top and a bottom notch may pass each other's floors, if they're 1 mm apart" {
+  expect shortage_with("top,25,5,15 bottom,28,5,15") is none
+  expect shortage_with("top,25,5,15 bottom,28,5.001,15") is :between_notches(_, _)
 }

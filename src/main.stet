@@ -13,7 +13,7 @@ import ./search { Fit }
 import ./section { Section, Shape }
 import ./sheets { Paper }
 import ./template
-import ./wood { Wood, WoodSize }
+import ./wood { Spar, Wood, WoodSize }
 
 // Finds a Joukowski wing section for a model glider, estimates its ideal lift and draws a rib.
 data Options {
@@ -22,11 +22,13 @@ data Options {
   chord: Chord,              // from the nose to the trailing edge, in millimeters
   leading_edge: WoodSize?,   // cut this much off the nose, for a strip
   trailing_edge: WoodSize?,  // cut this much off the tail, for a strip
-  angles: List<Degrees>,     // an angle of attack for the table, in place of -4, -2 ... 10
-  speed: Speed = 10.0,       // airspeed, in meters per second
-  out: cli.File?,            // where to save the template, in place of rib.pdf
-  paper: Paper = :a4,        // the paper to print it on
-  accept_nearest: Bool,      // if no circle gives this shape, draw the nearest one
+  // notch the top or bottom, as in top,25,5,3 (%, mm, mm)
+  spars: List<Spar>,
+  angles: List<Degrees>,  // an angle of attack for the table, in place of -4, -2 ... 10
+  speed: Speed = 10.0,    // airspeed, in meters per second
+  out: cli.File?,         // where to save the template, in place of rib.pdf
+  paper: Paper = :a4,     // the paper to print it on
+  accept_nearest: Bool,   // if no circle gives this shape, draw the nearest one
 }
 
 Options is cli.Cli {
@@ -35,6 +37,7 @@ Options is cli.Cli {
   chord as "--chord MM",
   leading_edge as "--leading-edge MM",
   trailing_edge as "--trailing-edge MM",
+  spars as "--spar SIDE,AT,WIDE,DEEP",
   angles as "-a --angle DEGREES",
   speed as "--speed M/S",
   out as "-o --out FILE",
@@ -42,7 +45,7 @@ Options is cli.Cli {
 }
 
 fn Options.wood(self) -> Wood {
-  Wood { leading_edge: @leading_edge, trailing_edge: @trailing_edge }
+  Wood { leading_edge: @leading_edge, trailing_edge: @trailing_edge, spars: @spars }
 }
 
 // A plain run draws one whole rib, with no table of ribs.
@@ -112,6 +115,11 @@ fn no_close_shape(fit: Fit) -> Text {
 fn does_not_fit(misfit: Misfit) -> Text {
   place = match misfit.shortage {
     :between_ends => "between its two ends as cut"
+    :ahead_of_notch(spar) => "between its nose and the notch for --spar {spar}"
+    :behind_notch(spar) => "between its tail and the notch for --spar {spar}"
+    :beyond_floor(spar) =>
+      "between the floor of the notch for --spar {spar} and the opposite surface"
+    :between_notches(a, b) => "between the notches for --spar {a} and --spar {b}"
   }
 
   "rib {misfit.number}, with a chord of {figures.length(misfit.chord)}, would have less than 1 mm "

@@ -324,3 +324,70 @@ test "exit code 1 comes before 6, and 6 before 4, and an accepted shape has to f
     expect (read_file("rib.pdf") is not none) == (exit_code == 4)
   })
 }
+
+const symmetric_report = """
+  Wing section, with a chord of 200 mm
+
+             Asked for   Found  On the rib
+  Thickness     10.00%  10.00%    20.00 mm
+  Camber         0.00%   0.00%     0.00 mm
+
+  It's mapped from the circle with center (-0.08354, 0.00000) and radius 1.08354.
+  Every point mapped back to within 0.000001 of where it started on that circle.
+
+  Ideal lift at 10 m/s, at sea level
+
+  Angle (degrees)  Lift coefficient  Newtons per meter of span
+                4             0.472                       5.78
+
+  Lift is the total of the surface pressure. It's only shown where its coefficient is
+  within 0.0005 of the one from circulation.
+
+  These figures are for ideal flow, which leaves out drag and stall. A real wing has
+  drag and lifts less than this, more so if it's small and slow or has short wings.
+  It also stalls, often at about 10 degrees, where this table just keeps rising.
+
+  """
+
+test "two spars that are 1 mm apart are drawn, and two that are nearer aren't" with scenarios {
+  start = "-t 10 -c 0 --chord 200 --trailing-edge 20 --spar top,25,5,3 -a 4"
+  ending = """
+    {rib_heading}
+      1         200            20.0        0.0        1.9
+
+    The template is in rib.pdf, on 1 sheet of A4 paper. Print it at actual size.
+
+    """
+  with_tool(() => {
+    expect run_command("{start} --spar top,28,5.002,3") == CommandResult {
+      exit_code: 6,
+      stdout: symmetric_report,
+      stderr: "wing: rib 1, with a chord of 200 mm, would have less than 1 mm of wood between the "
+        + "notches for --spar top,25,5,3 and --spar top,28,5.002,3. No template was written.\n",
+    }
+
+    expect read_file("rib.pdf") is none
+    expect run_command("{start} --spar top,28,5,3")
+      == CommandResult { stdout: "{symmetric_report}\n{ending}" }
+  })
+}
+
+test "the message says what doesn't fit" with scenarios {
+  (spar, place) = each(
+    ("top,0,5,3", "between its nose and the notch for --spar top,0,5,3."),
+    ("bottom,99.5,0.5,3", "between its tail and the notch for --spar bottom,99.5,0.5,3."),
+    ("top,25,5,19.5", "floor of the notch for --spar top,25,5,19.5 and the opposite surface."),
+  )
+  with_tool(() => {
+    outcome = run_command("-t 10 -c 0 --chord 200 -a 4 --spar {spar}")
+    expect outcome.exit_code == 6 and outcome.stderr.contains(place)
+  })
+}
+
+test "a malformed spar is refused, with an example" with scenarios {
+  with_tool(() => {
+    outcome = run_command("-t 10 -c 0 --chord 200 --spar top,25,5,3 --spar top,25,5")
+    expect outcome.exit_code == 2 and outcome.stdout == ""
+    expect outcome.stderr.starts_with("wing: --spar has to be like top,25,5,3: top or bottom,")
+  })
+}

@@ -30,7 +30,11 @@ pub Spar is Shown, FromText {
   }
 }
 
-pub data Wood { leading_edge: WoodSize? = none, trailing_edge: WoodSize? = none }
+pub data Wood {
+  leading_edge: WoodSize? = none,
+  trailing_edge: WoodSize? = none,
+  spars: List<Spar> = [],
+}
 
 // Both are in micrometers, and 0 for an end that isn't cut.
 pub fn Wood.off_nose(self) -> Int { @leading_edge?.units else 0 }
