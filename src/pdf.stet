@@ -68,28 +68,41 @@ fn Drawing.commands(self) -> Text {
   commands
 }
 
-// The figure is stored once, however many pages show it, and stays within `reach` of its origin.
-pub fn document(page_size: Spot, figure: Drawing, reach: Int, pages: [Drawing]) -> Text {
-  first_page = 5
-  kids = List.filled_by(pages.size, at => "{first_page + 2 * at} 0 R").join(" ")
-  bounds = "{place(Spot { x: -reach, y: -reach })} {place(Spot { x: reach, y: reach })}"
+// A figure and the pages that show it. The figure is stored once, however many those are, and stays
+// within `reach` of its origin.
+pub data Part { figure: Drawing, reach: Int, pages: List<Drawing> }
+
+const font = "/Font << /Sans 3 0 R >> "
+
+pub fn document(page_size: Spot, parts: [Part]) -> Text {
   var objects: List<Text> = [
     "<< /Type /Catalog /Pages 2 0 R /ViewerPreferences << /PrintScaling /None >> >>",
-    "<< /Type /Pages /Count {pages.size} /Kids [{kids}] >>",
+    "",  // This lists the pages, once they have their numbers.
     "<< /Type /Font /Subtype /Type1 /BaseFont /Helvetica /Encoding /WinAnsiEncoding >>",
-    stream("/Type /XObject /Subtype /Form /BBox [{bounds}] /Resources << >> ", figure.commands()),
   ]
 
   scale = points_per_millimeter.to_fixed(9)
   media_box = "/MediaBox [0 0 {points(page_size.x)} {points(page_size.y)}]"
-  resources = "/Resources << /Font << /Sans 3 0 R >> /XObject << /Figure 4 0 R >> >>"
-  for at, page in pages {
-    contents = "/Contents {first_page + 2 * at + 1} 0 R"
-    objects.push("<< /Type /Page /Parent 2 0 R {media_box} {resources} {contents} >>")
-    objects.push(stream("", "{scale} 0 0 {scale} 0 0 cm\n{page.commands()}"))
+  var kids = List<Text>()
+  for part in parts {
+    objects.push(form(part.figure, part.reach))
+    resources = "/Resources << {font}/XObject << /Figure {objects.size} 0 R >> >>"
+    for page in part.pages {
+      kids.push("{objects.size + 1} 0 R")
+      contents = "/Contents {objects.size + 2} 0 R"
+      objects.push("<< /Type /Page /Parent 2 0 R {media_box} {resources} {contents} >>")
+      objects.push(stream("", "{scale} 0 0 {scale} 0 0 cm\n{page.commands()}"))
+    }
   }
 
+  objects[1] = "<< /Type /Pages /Count {kids.size} /Kids [{kids.join(" ")}] >>"
   file_of(objects)
+}
+
+fn form(figure: Drawing, reach: Int) -> Text {
+  bounds = "{place(Spot { x: -reach, y: -reach })} {place(Spot { x: reach, y: reach })}"
+  resources = "/Resources << {if figure.labels.is_empty() { "" } else { font }}>>"
+  stream("/Type /XObject /Subtype /Form /BBox [{bounds}] {resources} ", figure.commands())
 }
 
 // The objects are numbered from 1, and the first is the catalog.

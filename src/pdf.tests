@@ -1,5 +1,9 @@
 const a4 = Spot { x: 297_000, y: 210_000 }
 
+fn blank_part(page_count: Size) -> Part {
+  Part { figure: Drawing.new(), reach: 1, pages: List.filled(page_count, Drawing.new()) }
+}
+
 test "a length is written without loss" (micrometers: i32) {
   expect Millimeters.read(millimeters(micrometers))?.units == Int(micrometers)
 }
@@ -17,7 +21,7 @@ test "a label can't end its own string" {
 }
 
 test "a page has its paper's size, is in millimeters, and asks not to be shrunk" {
-  file = document(a4, Drawing.new(), 1, [Drawing.new()])
+  file = document(a4, [blank_part(1)])
   expect file.contains("/MediaBox [0 0 841.890 595.276]")
   expect file.contains("stream\n2.834645669 0 0 2.834645669 0 0 cm\n")
   expect file.contains("/PrintScaling /None")
@@ -27,7 +31,7 @@ fn offset(digits: Str) -> Int { digits.to_int() else panic("an offset is a numbe
 
 test "the index finds every object" {
   page_count = each(1, 2, 30)
-  file = document(a4, Drawing.new(), 1, List.filled(page_count, Drawing.new()))
+  file = document(a4, [blank_part(page_count)])
   [_, start, "%%EOF"] = file.lines().last_items(3) else panic("that isn't how a PDF ends")
   index = file[offset(start)..].lines()
   expect index[0] == "xref" and index[1] == "0 {5 + 2 * page_count}"
@@ -83,20 +87,40 @@ fn read_drawing(content: Str) -> Drawing {
   drawing
 }
 
-test "the figure and every page read back as they were drawn" (
-  figure: SampleDrawing,
-  pages: List<SampleDrawing>,
+test "every figure and page reads back as it was drawn" (
+  samples: List<(SampleDrawing, List<SampleDrawing>)>,
 ) {
-  file = document(a4, figure.drawn(), 1, pages.map(page => page.drawn()))
+  parts = samples.map(((figure, pages)) => {
+    Part { figure: figure.drawn(), reach: 1, pages: pages.map(page => page.drawn()) }
+  })
+
+  file = document(a4, parts)
   var read_back = List<Drawing>()
   for rest in file.split_text("\nstream\n").list()[1..] {
     read_back.push(read_drawing(rest.cut_text("\nendstream").0))
   }
 
-  expect read_back == [figure.drawn()] + pages.map(page => page.drawn())
+  expect read_back == parts.flat_map(part => [part.figure] + part.pages)
 }
 
 test "the figure's box reaches as far as it's told to, each way" {
-  file = document(a4, Drawing.new(), 185_000, [Drawing.new()])
+  file = document(a4, [Part { ..blank_part(1), reach: 185_000 }])
   expect file.contains("/BBox [-185.000 -185.000 185.000 185.000]")
+}
+
+test "the pages are listed in order, and each shows its own part's figure" {
+  file = document(a4, [blank_part(2), blank_part(1)])
+  expect file.contains("/Count 3 /Kids [5 0 R 7 0 R 10 0 R]")
+  for figure in [4, 9] { expect file.contains("\n{figure} 0 obj\n<< /Type /XObject") }
+  for (page, figure) in [(5, 4), (7, 4), (10, 9)] {
+    expect file.contains("\n{page} 0 obj\n<< /Type /Page ")
+    expect file.contains("/Figure {figure} 0 R >> >> /Contents {page + 1} 0 R")
+  }
+}
+
+test "a figure with a label has the font for it" {
+  var figure = Drawing.new()
+  expect form(figure, 1).contains("/Resources << >>")
+  figure.label(Spot { x: 0, y: 0 }, 3_000, "Rib 1")
+  expect form(figure, 1).contains("/Resources << /Font << /Sans 3 0 R >> >>")
 }

@@ -1,7 +1,7 @@
 // Draws a rib at full size, on as many sheets as it takes.
 import ./cutting { CutRib }
 import ./figures
-import ./pdf { Drawing, Label, Window }
+import ./pdf { Drawing, Label, Part, Window }
 import ./rib { Spot }
 import ./search { Fit }
 import ./sheets { Paper, Span, clearance, window_bottom, window_height, window_left, window_width }
@@ -16,21 +16,24 @@ data Layout { lefts: List<Int>, bottoms: List<Int> }
 pub data Template { file: Text, sheet_count: Int }
 
 pub fn draw(fit: Fit, cut: CutRib, paper: Paper) -> Template {
-  claim any pdf.document(_, _, _, pages) returned file {
-    result.file == file and result.sheet_count == pages.size
+  claim any pdf.document(_, parts) returned file {
+    result.file == file and result.sheet_count == parts.sum(part => part.pages.size)
   }
 
   // There's one line to cut, and it's this rib's outline.
-  claim before pdf.document(_, figure, _, _) { cuts_out(figure, cut) }
+  claim before pdf.document(_, parts) { parts is [part] and cuts_out(part.figure, cut) }
 
   // Nothing that a sheet adds, such as a frame or a ruler, can be taken for that line.
-  claim before pdf.document(_, _, _, pages) {
-    every page in pages { cuts_nothing(page) }
+  claim before pdf.document(_, parts) {
+    every part in parts {
+      every page in part.pages { cuts_nothing(page) }
+    }
   }
 
   // No part of that line is clipped away, or left where a printer can't reach.
-  claim before pdf.document(page_size, _, reach, pages) {
+  claim before pdf.document(page_size, parts) {
     page_size == Spot { x: paper.width, y: paper.height }
+      and parts is [Part { reach, pages, .. }]
       and reach > cut.whole.chord.units
       and every spot: Spot {
         if is_in_bounds(spot, cut) {
@@ -40,10 +43,12 @@ pub fn draw(fit: Fit, cut: CutRib, paper: Paper) -> Template {
   }
 
   // A template of the nearest shape says so on every sheet.
-  claim before pdf.document(_, _, _, pages) {
-    fit.is_close() or every page in pages {
-      any label in page.labels {
-        label.text.ends_with("NOT the shape asked for)") and is_legible(label)
+  claim before pdf.document(_, parts) {
+    fit.is_close() or every part in parts {
+      every page in part.pages {
+        any label in page.labels {
+          label.text.ends_with("NOT the shape asked for)") and is_legible(label)
+        }
       }
     }
   }
@@ -51,7 +56,8 @@ pub fn draw(fit: Fit, cut: CutRib, paper: Paper) -> Template {
   chord = cut.whole.chord
   pages = all_sheets(lay_out(cut), title_for(fit, chord))
   page_size = Spot { x: paper.width, y: paper.height }
-  file = pdf.document(page_size, figure(cut), chord.units + clearance, pages)
+  part = Part { figure: figure(cut), reach: chord.units + clearance, pages }
+  file = pdf.document(page_size, [part])
   Template { file, sheet_count: pages.size }
 }
 

@@ -53,7 +53,8 @@ test "the sheets run from the top left, and each shows the next part of the rib"
   layout = Layout { lefts: [-5_000, 225_000], bottoms: [-100_000, 40_000] }
   shifts = [(0, 0, "25.000 -15.000"), (0, 1, "-205.000 -15.000"), (1, 0, "25.000 125.000")]
   for (row, column, shift) in shifts {
-    file = pdf.document(window_size, Drawing.new(), 1, [sheet(layout, row, column, "")])
+    pages: List<Drawing> = [sheet(layout, row, column, "")]
+    file = pdf.document(window_size, [Part { figure: Drawing.new(), reach: 1, pages }])
     expect file.contains("20.000 25.000 245.000 155.000 re W n 1 0 0 1 {shift} cm")
     expect file.contains("Row {row + 1} of 2, column {column + 1} of 2.")
   }
