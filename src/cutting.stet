@@ -1,7 +1,8 @@
 // Cuts a rib to take its wood, unless too little of the rib would be left. Lengths are in
 // micrometers.
 import ./notch { Notch, back_of, front_of, parts_per_micrometer }
-import ./rib { Chord, Rib, Spot, spot_at }
+import ./rib { Chord, Rib, Spot, highest, lowest, spot_at }
+import ./sheets { Span }
 import ./wood { Side, Spar, Wood }
 
 const least_wood = 1_000
@@ -14,18 +15,38 @@ pub type Shortage =
   | beyond_floor(Spar)
   | between_notches(Spar, Spar)
 
-// There's a notch for each of the wood's spars, in the same order.
-pub type CutRib { pub readonly whole: Rib, pub readonly wood: Wood, notches: List<Notch> }
+pub type CutRib {
+  pub readonly whole: Rib,
+  pub readonly wood: Wood,
+  // There's one for each of the wood's spars, in the same order.
+  notches: List<Notch>,
+  // The line to cut. It goes from the front over the top, and back along the underside to its
+  // start.
+  pub readonly outline: List<Spot>,
+  // The line round each end that's cut off, from the top of its cut to the bottom.
+  pub readonly offcuts: List<List<Spot>>,
+  // From the lowest spot of all those lines to the highest.
+  pub readonly heights: Span,
+}
 
 pub fn CutRib.of(take whole: Rib, take wood: Wood) -> CutRib {
-  front = wood.off_nose()
-  back = whole.chord.units - wood.off_tail()
+  notches = fit_notches(whole, wood)
+  outline = outline_of(whole, wood, notches)
+  offcuts = offcuts_of(whole, wood)
+  drawn = outline + offcuts.flat_map(line => line)
+  heights = Span { low: lowest(drawn), high: highest(drawn) }
+  CutRib { whole, wood, notches, outline, offcuts, heights }
+}
+
+fn fit_notches(whole: Rib, wood: Wood) -> List<Notch> {
+  front = wood.front()
+  back = wood.back(whole.chord)
   if back - front < least_wood { fail Shortage.between_ends }
 
   var notches = List<Notch>()
   for spar in wood.spars { notches.push(notch_between(front, back, whole, spar)) }
   confirm_apart(wood.spars, notches, whole.chord)
-  CutRib { whole, wood, notches }
+  notches
 }
 
 fn notch_between(front: Int, back: Int, whole: Rib, spar: Spar) -> Notch {
@@ -67,30 +88,32 @@ fn are_floors_apart(a: Notch, b: Notch) -> Bool {
   }
 }
 
-// How far behind the whole rib's nose each end is, as cut.
-fn CutRib.front(self) -> Int { @wood.off_nose() }
-fn CutRib.back(self) -> Int { @whole.chord.units - @wood.off_tail() }
-
-// The line to cut. It goes from the front over the top, and back along the underside to its start.
-pub fn CutRib.outline(self) -> List<Spot> {
-  top = @edge(:top)
-  underside = @edge(:bottom).reversed()
+fn outline_of(whole: Rib, wood: Wood, notches: [Notch]) -> List<Spot> {
+  top = notched(trimmed(whole.upper, whole.chord, wood), :top, notches)
+  underside = notched(trimmed(whole.lower, whole.chord, wood), :bottom, notches).reversed()
 
   // The two surfaces share their spot at an end that isn't cut.
-  var outline = top + if @wood.trailing_edge is none { underside[1..] } else { underside }
-  if @wood.leading_edge is not none { outline.push(top[0]) }
+  var outline = top + if wood.trailing_edge is none { underside[1..] } else { underside }
+  if wood.leading_edge is not none { outline.push(top[0]) }
   outline
 }
 
-// One surface as it's cut, from the front to the back.
-fn CutRib.edge(self, side: Side) -> List<Spot> {
-  surface = if side == :top { @whole.upper } else { @whole.lower }
+fn trimmed(surface: [Spot], chord: Chord, wood: Wood) -> List<Spot> {
   var line = copy surface
-  if @wood.leading_edge is not none { line = [end_at(surface, @front())] + behind(line, @front()) }
+  if wood.leading_edge is not none {
+    line = [end_at(surface, wood.front())] + behind(line, wood.front())
+  }
 
-  if @wood.trailing_edge is not none { line = ahead_of(line, @back()) + [end_at(surface, @back())] }
+  if wood.trailing_edge is not none {
+    line = ahead_of(line, wood.back(chord)) + [end_at(surface, wood.back(chord))]
+  }
 
-  for notch in @notches {
+  line
+}
+
+fn notched(surface: [Spot], side: Side, notches: [Notch]) -> List<Spot> {
+  var line = copy surface
+  for notch in notches {
     if notch.side != side { continue }
     line = ahead_of(line, notch.front.x) + notch.corners() + behind(line, notch.back.x)
   }
@@ -98,32 +121,31 @@ fn CutRib.edge(self, side: Side) -> List<Spot> {
   line
 }
 
-// The outline of each end that's cut off, from the top of its cut round to the bottom.
-pub fn CutRib.offcuts(self) -> List<List<Spot>> {
-  Rib { upper, lower, .. } = @whole
+fn offcuts_of(whole: Rib, wood: Wood) -> List<List<Spot>> {
+  Rib { upper, lower, chord } = whole
   var offcuts = List<List<Spot>>()
-  if @wood.leading_edge is not none {
-    nose = ahead_of(upper, @front()).reversed() + ahead_of(lower[1..], @front())
-    offcuts.push([end_at(upper, @front())] + nose + [end_at(lower, @front())])
+  if wood.leading_edge is not none {
+    front = wood.front()
+    nose = ahead_of(upper, front).reversed() + ahead_of(lower[1..], front)
+    offcuts.push([end_at(upper, front)] + nose + [end_at(lower, front)])
   }
 
-  if @wood.trailing_edge is not none {
-    tail = behind(upper, @back()) + behind(lower[..lower.size - 1], @back()).reversed()
-    offcuts.push([end_at(upper, @back())] + tail + [end_at(lower, @back())])
+  if wood.trailing_edge is not none {
+    back = wood.back(chord)
+    tail = behind(upper, back) + behind(lower[..lower.size - 1], back).reversed()
+    offcuts.push([end_at(upper, back)] + tail + [end_at(lower, back)])
   }
 
   offcuts
 }
 
-pub fn CutRib.drawn_spots(self) -> List<Spot> { @outline() + @offcuts().flat_map(line => line) }
-
 // Both are 0 for an end that isn't cut.
 pub fn CutRib.nose_height(self) -> Int {
-  if @wood.leading_edge is none { 0 } else { @height_at(@front()) }
+  if @wood.leading_edge is none { 0 } else { @height_at(@wood.front()) }
 }
 
 pub fn CutRib.tail_height(self) -> Int {
-  if @wood.trailing_edge is none { 0 } else { @height_at(@back()) }
+  if @wood.trailing_edge is none { 0 } else { @height_at(@wood.back(@whole.chord)) }
 }
 
 fn CutRib.height_at(self, x: Int) -> Int { end_at(@whole.upper, x).y - end_at(@whole.lower, x).y }

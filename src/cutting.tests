@@ -4,13 +4,13 @@ import ./wood { WoodSize }
 test "with no wood, a rib is whole, however small it is" (chord: Chord) {
   whole = sample_rib(chord)
   cut = CutRib.of(whole, Wood {})
-  expect cut.outline() == whole.upper + whole.lower.reversed()[1..]
-  expect cut.offcuts().is_empty() and cut.nose_height() == 0 and cut.tail_height() == 0
+  expect cut.outline == whole.upper + whole.lower.reversed()[1..]
+  expect cut.offcuts.is_empty() and cut.nose_height() == 0 and cut.tail_height() == 0
 }
 
 test "each end is cut square, at its strip's size" {
   cut = CutRib.of(sample_rib(225), Wood { leading_edge: 6, trailing_edge: 24 })
-  outline = cut.outline()
+  outline = cut.outline
   expect outline.first() == outline.last()
   expect outline.all(spot => 6_000 <= spot.x <= 201_000)
 
@@ -18,7 +18,7 @@ test "each end is cut square, at its strip's size" {
   [tail_top, tail_bottom] = outline.filter(spot => spot.x == 201_000) else panic("it's square")
   expect cut.nose_height() == nose_top.y - nose_bottom.y and 12_950 < cut.nose_height() < 13_050
   expect cut.tail_height() == tail_top.y - tail_bottom.y and 2_750 < cut.tail_height() < 2_850
-  expect cut.offcuts().map(line => (line[0], line[line.size - 1]))
+  expect cut.offcuts.map(line => (line[0], line[line.size - 1]))
     == [(nose_top, nose_bottom), (tail_top, tail_bottom)]
 }
 
@@ -45,12 +45,12 @@ test "a rib and its offcuts add up to the whole rib" (
   }
 
   // Each of the four new corners is up to half a micrometer off a piece under 1% of the chord long.
-  parts = doubled_area(cut.outline()) + cut.offcuts().sum(line => doubled_area(line))
+  parts = doubled_area(cut.outline) + cut.offcuts.sum(line => doubled_area(line))
   expect (parts - doubled_area(whole.upper + whole.lower.reversed())).abs() <= chord.units / 50
 }
 
 test "exactly 1 mm between the ends is enough" {
-  expect CutRib.of(sample_rib(50), Wood { leading_edge: 20, trailing_edge: 29 }).offcuts().size == 2
+  expect CutRib.of(sample_rib(50), Wood { leading_edge: 20, trailing_edge: 29 }).offcuts.size == 2
   expect CutRib.of(sample_rib(50), Wood {
     leading_edge: 20,
     trailing_edge: 29.001,
@@ -71,14 +71,15 @@ fn shortage_with(spars: Str) -> Shortage? {
 
 test "notches are cut in order along each surface, however they were given" {
   cut = CutRib.of(sample_rib(200), wood_with("top,50,4,2 bottom,20,6,1 top,25,5,3 bottom,40,2,2"))
-  outline = cut.outline()
+  outline = cut.outline
   var sides = List<Int>()
   for at in 1..outline.size {
     if outline[at].x == outline[at - 1].x { sides.push(outline[at].x / 100) }
   }
 
   expect sides == [475, 525, 980, 1020, 1760, 810, 790, 430, 370, 60]
-  expect cut.edge(:top).filter(spot => 47_500 <= spot.x <= 52_500) == cut.notches[2].corners()
+  expect outline.filter(spot => spot.y > 0 and 47_500 <= spot.x <= 52_500)
+    == cut.notches[2].corners()
 }
 
 test "a notch may come exactly 1 mm from a cut end, and no nearer" {
@@ -120,4 +121,14 @@ test "a floor may come exactly 1 mm from the opposite surface, or the opposite f
 test "a top and a bottom notch may pass each other's floors, if they're 1 mm apart" {
   expect shortage_with("top,25,5,15 bottom,28,5,15") is none
   expect shortage_with("top,25,5,15 bottom,28,5.001,15") is :between_notches(_, _)
+}
+
+test "a rib's heights take in its offcuts, and leave out what a notch removes" {
+  whole = sample_rib(200)
+  all = Span { low: lowest(whole.lower), high: highest(whole.upper) }
+  expect CutRib.of(whole, Wood { leading_edge: 100, trailing_edge: 90 }).heights == all
+
+  // This notch takes off the peak, so its back corner is the highest that's left.
+  cut = CutRib.of(whole, wood_with("top,30,60,1"))
+  expect cut.heights.high == cut.notches[0].back.y and cut.heights.high < all.high
 }

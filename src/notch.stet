@@ -1,5 +1,5 @@
 // Where a spar's notch goes on a rib. Lengths are in micrometers, unless they say otherwise.
-import ./rib { Chord, Rib, Spot, spot_at }
+import ./rib { Chord, Rib, Spot, highest, lowest, spot_at }
 import ./wood { Side, Spar }
 
 // A percentage of a chord, each with three decimals, is a whole number of these parts.
@@ -50,12 +50,4 @@ fn across(whole: Rib, side: Side, from: Int, to: Int) -> List<Spot> {
   [spot_at(line, from, inward)]
     + line.filter(spot => from <= spot.x <= to)
     + [spot_at(line, to, inward)]
-}
-
-fn lowest(line: [Spot]) -> Int {
-  line.map(spot => spot.y).min() else panic("a line has spots")
-}
-
-fn highest(line: [Spot]) -> Int {
-  line.map(spot => spot.y).max() else panic("a line has spots")
 }

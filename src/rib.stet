@@ -69,3 +69,11 @@ pub fn spot_at(line: [Spot], x: Int, rounding: Round) -> Spot {
     else panic("a share of a rise fits in an Int")
   Spot { x, y: from.y + rise }
 }
+
+pub fn lowest(line: [Spot]) -> Int {
+  line.map(spot => spot.y).min() else panic("a line has spots")
+}
+
+pub fn highest(line: [Spot]) -> Int {
+  line.map(spot => spot.y).max() else panic("a line has spots")
+}

@@ -31,6 +31,18 @@ pub const clearance = 5_000
 // The places from `low` to `high`, along one axis.
 pub data Span { low: Int, high: Int } where -100_000_000 <= low <= high <= 100_000_000
 
+pub fn Span.size(self) -> Int { @high - @low }
+
+// How many windows it takes to show a length, along one axis.
+pub fn window_count(length: Int, window: Int) -> Int {
+  max((length + 2 * clearance - overlap).ceil_div(window - overlap), 1)
+}
+
+// The most that those windows could show.
+pub fn room_for(length: Int, window: Int) -> Int {
+  window_count(length, window) * (window - overlap) + overlap - 2 * clearance
+}
+
 // Returns where each window starts, along one axis, with the span in the middle of them.
 pub fn window_starts(span: Span, window: Int) -> List<Int> {
   require 100_000 <= window <= 1_000_000
@@ -42,9 +54,8 @@ pub fn window_starts(span: Span, window: Int) -> List<Int> {
   claim every index in 1..result.size { result[index] == result[index - 1] + window - overlap }
 
   step = window - overlap
-  needed = span.high - span.low + 2 * clearance
-  count = max((needed - overlap).ceil_div(step), 1)
-  spare = count * step + overlap - needed
+  count = window_count(span.size(), window)
+  spare = room_for(span.size(), window) - span.size()
   first = span.low - clearance - spare / 2
   starts = List.filled_by(count, index => first + index * step)
 
@@ -62,3 +73,4 @@ pub fn window_starts(span: Span, window: Int) -> List<Int> {
 expect window_starts(Span { low: 0, high: 235_000 }, 245_000) == [-5_000]
 expect window_starts(Span { low: 0, high: 235_002 }, 245_000) == [-119_999, 110_001]
 expect window_starts(Span { low: 0, high: 0 }, 155_000) == [-77_500]
+expect room_for(1_000, 245_000) == 235_000 and room_for(235_001, 245_000) == 465_000

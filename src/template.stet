@@ -70,7 +70,7 @@ fn title_for(fit: Fit, chord: rib.Chord) -> Text {
 
 // The only line in the cutting pen is the rib's outline.
 spec fn cuts_out(drawing: Drawing, cut: CutRib) -> Bool {
-  drawing.lines.filter(line => line.pen == :cut) is [line] and line.spots == cut.outline()
+  drawing.lines.filter(line => line.pen == :cut) is [line] and line.spots == cut.outline
 }
 
 spec fn cuts_nothing(page: Drawing) -> Bool {
@@ -79,9 +79,7 @@ spec fn cuts_nothing(page: Drawing) -> Bool {
 
 // The spot is in the smallest box round the rib, as are the straight pieces between its points.
 spec fn is_in_bounds(spot: Spot, cut: CutRib) -> Bool {
-  0 <= spot.x <= cut.whole.chord.units
-    and (any point in cut.drawn_spots() { point.y <= spot.y })
-    and (any point in cut.drawn_spots() { point.y >= spot.y })
+  0 <= spot.x <= cut.whole.chord.units and cut.heights.low <= spot.y <= cut.heights.high
 }
 
 // The page shows that spot of the figure, in a window that's at least 10 mm from the paper's edges.
@@ -103,17 +101,14 @@ spec fn is_legible(label: Label) -> Bool {
 }
 
 fn lay_out(cut: CutRib) -> Layout {
-  claim every spot in cut.drawn_spots() { is_shown(spot, result) }
+  claim every spot in cut.outline { is_shown(spot, result) }
   claim every spot: Spot {
     if is_in_bounds(spot, cut) { is_shown(spot, result) }
   }
 
-  heights = cut.drawn_spots().map(spot => spot.y)
-  low = heights.min() else panic("a rib has points")
-  high = heights.max() else panic("a rib has points")
   Layout {
     lefts: sheets.window_starts(Span { low: 0, high: cut.whole.chord.units }, window_width),
-    bottoms: sheets.window_starts(Span { low, high }, window_height),
+    bottoms: sheets.window_starts(cut.heights, window_height),
   }
 }
 
@@ -134,8 +129,8 @@ fn figure(cut: CutRib) -> Drawing {
     drawing.line(:guide, [Spot { x, y: -1_000 }, Spot { x, y: 1_000 }])
   }
 
-  for offcut in cut.offcuts() { drawing.line(:dashed, offcut) }
-  drawing.line(:cut, cut.outline())
+  for offcut in cut.offcuts { drawing.line(:dashed, offcut) }
+  drawing.line(:cut, cut.outline)
   drawing
 }
 

@@ -70,6 +70,6 @@ test "a template says what it is, and warns if that isn't what was asked for" {
 test "the ends that come off are dashed, so the whole chord shows" {
   cut = CutRib.of(Rib.of(usual_fit().section, 200), Wood { leading_edge: 6, trailing_edge: 24 })
   dashed = figure(cut).lines.filter(line => line.pen == :dashed).map(line => line.spots)
-  expect dashed == [[Spot { x: 0, y: 0 }, Spot { x: 200_000, y: 0 }]] + cut.offcuts()
+  expect dashed == [[Spot { x: 0, y: 0 }, Spot { x: 200_000, y: 0 }]] + cut.offcuts
   expect dashed[1].has(Spot { x: 0, y: 0 }) and dashed[2].has(Spot { x: 200_000, y: 0 })
 }

@@ -1,6 +1,6 @@
 // The strips and spars that a rib has to make room for. They're the same size on every rib.
 import ./figures { exact }
-import ./rib { Millimeters }
+import ./rib { Chord, Millimeters }
 
 pub type WoodSize = Millimeters where 0 < it <= 100, "has to be above 0 and at most 100 millimeters"
 
@@ -36,6 +36,6 @@ pub data Wood {
   spars: List<Spar> = [],
 }
 
-// Both are in micrometers, and 0 for an end that isn't cut.
-pub fn Wood.off_nose(self) -> Int { @leading_edge?.units else 0 }
-pub fn Wood.off_tail(self) -> Int { @trailing_edge?.units else 0 }
+// How far behind a whole rib's nose each of its ends is, as cut, in micrometers.
+pub fn Wood.front(self) -> Int { @leading_edge?.units else 0 }
+pub fn Wood.back(self, chord: Chord) -> Int { chord.units - (@trailing_edge?.units else 0) }

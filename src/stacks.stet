@@ -1,0 +1,70 @@
+// Shares out ribs among sheets. A stack is the ribs that lie one below another, with their noses in
+// line, on one sheet or on sheets that are joined. Lengths are in micrometers, and y goes up.
+import ./cutting { CutRib }
+import ./sheets { Span, window_count, window_height, window_width }
+
+// From the lowest point of a rib to the highest of the next. Its label goes there.
+const gap = 6_000
+
+// `level` is the height of the rib's chord line in its stack.
+pub data Placed { number: Int, cut: CutRib, level: Int }
+
+pub type Stack {
+  pub readonly ribs: List<Placed>,
+  // These take in all of the ribs.
+  pub readonly heights: Span,
+  pub readonly length: Int,
+  // The rows of sheets that its tallest rib needs.
+  rows: Int,
+}
+
+pub fn stack_up(ribs: [CutRib]) -> List<Stack> {
+  var stacks = List<Stack>()
+  for at, cut in ribs {
+    if stacks.size > 0 and stacks[stacks.size - 1].has_room_for(cut) {
+      stacks[stacks.size - 1].add(at + 1, cut)
+    } else {
+      stacks.push(Stack.of(at + 1, cut))
+    }
+  }
+
+  stacks
+}
+
+fn Stack.of(number: Int, cut: CutRib) -> Stack {
+  Stack {
+    ribs: [Placed { number, cut, level: 0 }],
+    heights: cut.heights,
+    length: cut.whole.chord.units,
+    rows: rows_for(cut.heights.size()),
+  }
+}
+
+// A stack never has more rows than its tallest rib needs. So that rib crosses every seam between
+// rows, and no other rib is split by one.
+fn Stack.has_room_for(self, cut: CutRib) -> Bool {
+  rows_for(@heights.size() + gap + cut.heights.size()) <= max(@rows, rows_for(cut.heights.size()))
+}
+
+fn Stack.add(edit self, number: Int, cut: CutRib) {
+  level = @heights.low - gap - cut.heights.high
+  @ribs.push(Placed { number, cut, level })
+  @heights = Span { low: level + cut.heights.low, high: @heights.high }
+  @length = max(@length, cut.whole.chord.units)
+  @rows = max(@rows, rows_for(cut.heights.size()))
+}
+
+fn rows_for(height: Int) -> Int { window_count(height, window_height) }
+
+// There's a sheet for each pair of a left and a bottom, which give its window's corner on a stack.
+pub data Layout { lefts: List<Int>, bottoms: List<Int> }
+
+pub fn Stack.lay_out(self) -> Layout {
+  // A lone rib is in the middle of its sheets. Several start at the left, so that a short one is
+  // whole on the first sheet even if a longer one needs more.
+  width = if @ribs.size == 1 { @length } else { sheets.room_for(@length, window_width) }
+  Layout {
+    lefts: sheets.window_starts(Span { low: 0, high: width }, window_width),
+    bottoms: sheets.window_starts(@heights, window_height),
+  }
+}
