@@ -48,7 +48,7 @@ fn Options.wood(self) -> Wood {
   Wood { leading_edge: @leading_edge, trailing_edge: @trailing_edge, spars: @spars }
 }
 
-// A plain run draws one whole rib, with no table of ribs.
+// A plain run draws one whole rib, with no label or table of ribs.
 fn Options.is_plain(self) -> Bool { @wood() == Wood {} }
 
 type Thickness = F64 where 0.0 <= it <= 100.0, "has to be from 0 to 100 percent"
@@ -128,7 +128,7 @@ fn does_not_fit(misfit: Misfit) -> Text {
 
 // Returns a line that says what was saved.
 fn save_template(fit: Fit, ribs: [CutRib], options: Options) -> Text {
-  drawn = template.draw(fit, ribs[0], options.paper)
+  drawn = template.draw(fit, ribs, has_labels: not options.is_plain(), paper: options.paper)
   path: Path = if options.out is some(file) { file.path() } else { "rib.pdf" }
   io.save(path, drawn.file)
   "The template is in {options.out?.text() else "rib.pdf"}, on "
@@ -138,19 +138,20 @@ fn save_template(fit: Fit, ribs: [CutRib], options: Options) -> Text {
 
 fn run(options: Options) -> u8 {
   // Nobody gets a template of another size or shape without asking for it.
-  claim before template.draw(fit, cut, _) {
-    cut.whole.chord == options.chord
+  claim before template.draw(fit, ribs, _, _) {
+    ribs is [cut]
+      and cut.whole.chord == options.chord
       and (options.accept_nearest or is_as_asked(fit.section.shape(), options))
   }
 
   // What's drawn is the section in the report, cut for the wood that was given.
-  claim before template.draw(fit, cut, _) {
+  claim before template.draw(fit, drawn, _, _) {
     any rib_set.cut_all(section, _, wood) returned ribs {
-      identical(section, fit.section) and wood == options.wood() and ribs == [cut]
+      identical(section, fit.section) and wood == options.wood() and ribs == drawn
     }
   }
 
-  claim before template.draw(fit, _, _) { Section.confirm_round_trip(fit.section) returned _ }
+  claim before template.draw(fit, _, _, _) { Section.confirm_round_trip(fit.section) returned _ }
 
   // The file that's saved is the one that was drawn, of the section in the report, on the paper
   // that was chosen.
@@ -158,7 +159,7 @@ fn run(options: Options) -> u8 {
     last template.draw returned drawn and file == drawn.file.bytes
   }
 
-  claim before template.draw(fit, _, paper) {
+  claim before template.draw(fit, _, _, paper) {
     paper == options.paper and last analyze returned findings and identical(fit, findings.fit)
   }
 

@@ -1,6 +1,7 @@
 // Shares out ribs among sheets. A stack is the ribs that lie one below another, with their noses in
 // line, on one sheet or on sheets that are joined. Lengths are in micrometers, and y goes up.
 import ./cutting { CutRib }
+import ./rib { Spot }
 import ./sheets { Span, window_count, window_height, window_width }
 
 // From the lowest point of a rib to the highest of the next. Its label goes there.
@@ -9,6 +10,11 @@ const gap = 6_000
 // `level` is the height of the rib's chord line in its stack.
 pub data Placed { number: Int, cut: CutRib, level: Int }
 
+// Takes spots on the rib, and returns them in the stack.
+pub fn Placed.moved(self, line: [Spot]) -> List<Spot> {
+  line.map(spot => Spot { x: spot.x, y: spot.y + @level })
+}
+
 pub type Stack {
   pub readonly ribs: List<Placed>,
   // These take in all of the ribs.
@@ -16,6 +22,11 @@ pub type Stack {
   pub readonly length: Int,
   // The rows of sheets that its tallest rib needs.
   rows: Int,
+}
+
+// The spot is in the box round the ribs, as are the straight pieces between their points.
+pub spec fn Stack.covers(self, spot: Spot) -> Bool {
+  0 <= spot.x <= @length and @heights.low <= spot.y <= @heights.high
 }
 
 pub fn stack_up(ribs: [CutRib]) -> List<Stack> {
@@ -60,6 +71,10 @@ fn rows_for(height: Int) -> Int { window_count(height, window_height) }
 pub data Layout { lefts: List<Int>, bottoms: List<Int> }
 
 pub fn Stack.lay_out(self) -> Layout {
+  claim every spot: Spot {
+    if @covers(spot) { is_shown(spot, result) }
+  }
+
   // A lone rib is in the middle of its sheets. Several start at the left, so that a short one is
   // whole on the first sheet even if a longer one needs more.
   width = if @ribs.size == 1 { @length } else { sheets.room_for(@length, window_width) }
@@ -67,4 +82,9 @@ pub fn Stack.lay_out(self) -> Layout {
     lefts: sheets.window_starts(Span { low: 0, high: width }, window_width),
     bottoms: sheets.window_starts(@heights, window_height),
   }
+}
+
+spec fn is_shown(spot: Spot, layout: Layout) -> Bool {
+  (any left in layout.lefts { left < spot.x < left + window_width })
+    and (any bottom in layout.bottoms { bottom < spot.y < bottom + window_height })
 }

@@ -1,45 +1,45 @@
-// Draws a rib at full size, on as many sheets as it takes.
+// Draws ribs at full size, on as many sheets as it takes.
 import ./cutting { CutRib }
 import ./figures
 import ./pdf { Drawing, Label, Part, Window }
 import ./rib { Spot }
 import ./search { Fit }
-import ./sheets { Paper, Span, clearance, window_bottom, window_height, window_left, window_width }
+import ./sheets { Paper, clearance, window_bottom, window_height, window_left, window_width }
+import ./stacks { Layout, Placed, Stack }
 
 const ruler_length = 100_000
 const window_size = Spot { x: window_width, y: window_height }
 const window_corner = Spot { x: window_left, y: window_bottom }
 
-// There's a sheet for each pair of a left and a bottom, which give its window's corner on the rib.
-data Layout { lefts: List<Int>, bottoms: List<Int> }
+// A rib's label has its baseline this far below the rib. That keeps it inside the gap to the next
+// rib, and inside a window's clearance.
+const label_drop = 4_000
+const label_height = 3_000
+const label_room = 60_000  // The longest is about 40 mm.
 
 pub data Template { file: Text, sheet_count: Int }
 
-pub fn draw(fit: Fit, cut: CutRib, paper: Paper) -> Template {
+pub fn draw(fit: Fit, ribs: [CutRib], has_labels: Bool, paper: Paper) -> Template {
   claim any pdf.document(_, parts) returned file {
     result.file == file and result.sheet_count == parts.sum(part => part.pages.size)
   }
 
-  // There's one line to cut, and it's this rib's outline.
-  claim before pdf.document(_, parts) { parts is [part] and cuts_out(part.figure, cut) }
+  // Each stack of these ribs has a figure, whose only lines to cut are its ribs' outlines. No part
+  // of a rib is clipped away, or left where a printer can't reach.
+  claim before pdf.document(page_size, parts) {
+    page_size == Spot { x: paper.width, y: paper.height }
+      and any stacks.stack_up(stacked) returned all {
+        stacked == ribs and parts.size == all.size and every at, stack in all {
+          cuts_out(parts[at].figure, stack) and prints_all(parts[at], stack, paper)
+        }
+      }
+  }
 
-  // Nothing that a sheet adds, such as a frame or a ruler, can be taken for that line.
+  // Nothing that a sheet adds, such as a frame or a ruler, can be taken for a line to cut.
   claim before pdf.document(_, parts) {
     every part in parts {
       every page in part.pages { cuts_nothing(page) }
     }
-  }
-
-  // No part of that line is clipped away, or left where a printer can't reach.
-  claim before pdf.document(page_size, parts) {
-    page_size == Spot { x: paper.width, y: paper.height }
-      and parts is [Part { reach, pages, .. }]
-      and reach > cut.whole.chord.units
-      and every spot: Spot {
-        if is_in_bounds(spot, cut) {
-          any page in pages { prints(page, spot, paper) }
-        }
-      }
   }
 
   // A template of the nearest shape says so on every sheet.
@@ -53,33 +53,60 @@ pub fn draw(fit: Fit, cut: CutRib, paper: Paper) -> Template {
     }
   }
 
-  chord = cut.whole.chord
-  pages = all_sheets(lay_out(cut), title_for(fit, chord))
-  page_size = Spot { x: paper.width, y: paper.height }
-  part = Part { figure: figure(cut), reach: chord.units + clearance, pages }
-  file = pdf.document(page_size, [part])
-  Template { file, sheet_count: pages.size }
+  parts = stacks.stack_up(ribs).map(stack => {
+    part_for(stack, title_for(fit, stack, ribs.size), has_labels)
+  })
+
+  file = pdf.document(Spot { x: paper.width, y: paper.height }, parts)
+  Template { file, sheet_count: parts.sum(part => part.pages.size) }
 }
 
-fn title_for(fit: Fit, chord: rib.Chord) -> Text {
+fn part_for(stack: Stack, title: Str, has_labels: Bool) -> Part {
+  width = if has_labels { max(stack.length, label_room) } else { stack.length }
+  Part {
+    figure: figure(stack, has_labels),
+    reach: max(width, max(stack.heights.high, -stack.heights.low)) + clearance,
+    pages: all_sheets(stack.lay_out(), title),
+  }
+}
+
+// In a set, the title tells which sheets are joined to each other.
+fn title_for(fit: Fit, stack: Stack, rib_count: Int) -> Text {
   claim fit.is_close() or result.ends_with("NOT the shape asked for)")
 
-  title = "Wing rib: {figures.length(chord)} chord, {figures.describe(fit.found)}"
+  first = stack.ribs[0]
+  last = stack.ribs[stack.ribs.size - 1]
+  subject = if rib_count == 1 {
+    "Wing rib: {figures.length(first.cut.whole.chord)} chord,"
+  } else if first.number == last.number {
+    "Wing rib {first.number} of {rib_count}:"
+  } else {
+    "Wing ribs {first.number} to {last.number} of {rib_count}:"
+  }
+
+  title = "{subject} {figures.describe(fit.found)}"
   if fit.is_close() { title } else { title + " (the nearest found, NOT the shape asked for)" }
 }
 
-// The only line in the cutting pen is the rib's outline.
-spec fn cuts_out(drawing: Drawing, cut: CutRib) -> Bool {
-  drawing.lines.filter(line => line.pen == :cut) is [line] and line.spots == cut.outline
+// The lines in the cutting pen are the ribs' outlines, in order, each moved to its own level.
+spec fn cuts_out(drawing: Drawing, stack: Stack) -> Bool {
+  drawing.lines.filter(line => line.pen == :cut).map(line => line.spots)
+    == stack.ribs.map(placed => placed.moved(placed.cut.outline))
 }
 
 spec fn cuts_nothing(page: Drawing) -> Bool {
   every line in page.lines { line.pen != :cut }
 }
 
-// The spot is in the smallest box round the rib, as are the straight pieces between its points.
-spec fn is_in_bounds(spot: Spot, cut: CutRib) -> Bool {
-  0 <= spot.x <= cut.whole.chord.units and cut.heights.low <= spot.y <= cut.heights.high
+// Every spot in the box round the stack's ribs is inside the figure's own box, and on some sheet.
+spec fn prints_all(part: Part, stack: Stack, paper: Paper) -> Bool {
+  every spot: Spot {
+    if stack.covers(spot) {
+      spot.x < part.reach
+        and spot.y.abs() < part.reach
+        and any page in part.pages { prints(page, spot, paper) }
+    }
+  }
 }
 
 // The page shows that spot of the figure, in a window that's at least 10 mm from the paper's edges.
@@ -100,38 +127,39 @@ spec fn is_legible(label: Label) -> Bool {
     and every paper: Paper { label.at.y + label.height <= paper.height - 10_000 }
 }
 
-fn lay_out(cut: CutRib) -> Layout {
-  claim every spot in cut.outline { is_shown(spot, result) }
-  claim every spot: Spot {
-    if is_in_bounds(spot, cut) { is_shown(spot, result) }
-  }
-
-  Layout {
-    lefts: sheets.window_starts(Span { low: 0, high: cut.whole.chord.units }, window_width),
-    bottoms: sheets.window_starts(cut.heights, window_height),
-  }
-}
-
-spec fn is_shown(spot: Spot, layout: Layout) -> Bool {
-  (any left in layout.lefts { left < spot.x < left + window_width })
-    and (any bottom in layout.bottoms { bottom < spot.y < bottom + window_height })
-}
-
-// The line to cut, over the ends that come off and the chord line, which has a tick at each tenth.
-fn figure(cut: CutRib) -> Drawing {
-  claim cuts_out(result, cut)
+fn figure(stack: Stack, has_labels: Bool) -> Drawing {
+  claim cuts_out(result, stack)
 
   var drawing = Drawing.new()
-  length = cut.whole.chord.units
-  drawing.line(:dashed, [Spot { x: 0, y: 0 }, Spot { x: length, y: 0 }])
-  for tenth in 1..10 {
-    x = length * tenth / 10
-    drawing.line(:guide, [Spot { x, y: -1_000 }, Spot { x, y: 1_000 }])
+  for placed in stack.ribs {
+    draw_guides(edit drawing, placed)
+    drawing.line(:cut, placed.moved(placed.cut.outline))
+    if has_labels { draw_label(edit drawing, placed) }
   }
 
-  for offcut in cut.offcuts { drawing.line(:dashed, offcut) }
-  drawing.line(:cut, cut.outline)
   drawing
+}
+
+// The chord line, which has a tick at each tenth, and the ends that come off.
+fn draw_guides(edit drawing: Drawing, placed: Placed) {
+  length = placed.cut.whole.chord.units
+  drawing.line(:dashed, placed.moved([Spot { x: 0, y: 0 }, Spot { x: length, y: 0 }]))
+  for tenth in 1..10 {
+    x = length * tenth / 10
+    drawing.line(:guide, placed.moved([Spot { x, y: -1_000 }, Spot { x, y: 1_000 }]))
+  }
+
+  for offcut in placed.cut.offcuts { drawing.line(:dashed, placed.moved(offcut)) }
+}
+
+// Under the nose, a usual rib is much nearer to its own label than the next rib is.
+fn draw_label(edit drawing: Drawing, placed: Placed) {
+  at = Spot { x: 0, y: placed.level + placed.cut.heights.low - label_drop }
+  drawing.label(
+    at,
+    label_height,
+    "Rib {placed.number}: {figures.length(placed.cut.whole.chord)} chord",
+  )
 }
 
 fn all_sheets(layout: Layout, title: Str) -> List<Drawing> {

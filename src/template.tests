@@ -1,11 +1,12 @@
 import ./rib { Rib }
+import ./rib_set
 import ./section { Shape }
 import ./wood { Wood }
 
 fn usual_fit() -> Fit { search.nearest(Shape { thickness: 0.12, camber: 0.04 }) }
 
 fn draw_whole(fit: Fit, chord: rib.Chord, paper: Paper) -> Template {
-  draw(fit, CutRib.of(Rib.of(fit.section, chord), Wood {}), paper)
+  draw(fit, rib_set.cut_all(fit.section, [chord], Wood {}), false, paper)
 }
 
 // Reads back the places on the line that's drawn with the cutting pen, in millimeters.
@@ -69,7 +70,33 @@ test "a template says what it is, and warns if that isn't what was asked for" {
 
 test "the ends that come off are dashed, so the whole chord shows" {
   cut = CutRib.of(Rib.of(usual_fit().section, 200), Wood { leading_edge: 6, trailing_edge: 24 })
-  dashed = figure(cut).lines.filter(line => line.pen == :dashed).map(line => line.spots)
+  dashed = figure(stacks.stack_up([cut])[0], true).lines
+    .filter(line => line.pen == :dashed)
+    .map(line => line.spots)
   expect dashed == [[Spot { x: 0, y: 0 }, Spot { x: 200_000, y: 0 }]] + cut.offcuts
   expect dashed[1].has(Spot { x: 0, y: 0 }) and dashed[2].has(Spot { x: 200_000, y: 0 })
+}
+
+test "each rib of a set has its label, and each sheet says which ribs it's for" {
+  fit = usual_fit()
+  ribs = rib_set.cut_all(fit.section, [500, 400, 230.5], Wood {})
+  drawn = draw(fit, ribs, true, :a4)
+  expect drawn.sheet_count == 3 + 1
+  expect drawn.file.count("(Wing ribs 1 to 2 of 3: 12.00% thick with 4.00% camber) Tj") == 3
+  expect drawn.file.count("(Wing rib 3 of 3: 12.00% thick with 4.00% camber) Tj") == 1
+  for label in ["Rib 1: 500 mm chord", "Rib 2: 400 mm chord", "Rib 3: 230.5 mm chord"] {
+    expect drawn.file.count("({label}) Tj") == 1
+  }
+
+  expect not draw_whole(fit, 180, :a4).file.contains("(Rib 1")
+}
+
+test "the figure's box has room for the labels of the smallest ribs" {
+  [stack] = stacks.stack_up(rib_set.cut_all(usual_fit().section, List.filled(20, 1), Wood {}))
+    else panic("they fit on one sheet")
+  part = part_for(stack, "", true)
+  expect part.figure.labels.size == 20
+  expect part.figure.labels.all(
+    label => label.at.x + 50_000 < part.reach and label.at.y - 900 > -part.reach
+  )
 }
