@@ -7,19 +7,21 @@ import ./figures
 import ./joukowski
 import ./lift { Degrees, Wing }
 import ./report { Report, Speed }
-import ./rib { Chord }
-import ./rib_set { Misfit }
+import ./rib { Chord, Millimeters }
+import ./rib_set { Misfit, RibCount }
 import ./search { Fit }
 import ./section { Section, Shape }
 import ./sheets { Paper }
 import ./template
 import ./wood { Spar, Wood, WoodSize }
 
-// Finds a Joukowski wing section for a model glider, estimates its ideal lift and draws a rib.
+// Finds a Joukowski wing section for a model glider, estimates its ideal lift and draws its ribs.
 data Options {
   thickness: Thickness,      // greatest thickness, as a percentage of the chord
   camber: Camber,            // greatest camber, as a percentage of the chord
   chord: Chord,              // from the nose to the trailing edge, in millimeters
+  ribs: RibCount?,           // draw this many ribs, from --chord to --tip-chord
+  tip_chord: TipChord?,      // the last rib's chord, if it isn't the same
   leading_edge: WoodSize?,   // cut this much off the nose, for a strip
   trailing_edge: WoodSize?,  // cut this much off the tail, for a strip
   // notch the top or bottom, as in top,25,5,3 (%, mm, mm)
@@ -30,11 +32,15 @@ data Options {
   paper: Paper = :a4,     // the paper to print it on
   accept_nearest: Bool,   // if no circle gives this shape, draw the nearest one
 }
+  where tip_chord is none or ribs is not none, "--tip-chord needs --ribs",
+    ribs is none or chord <= 1_000, "with --ribs, --chord has to be from 1 to 1000 millimeters"
 
 Options is cli.Cli {
   thickness as "-t --thickness PERCENT",
   camber as "-c --camber PERCENT",
   chord as "--chord MM",
+  ribs as "--ribs N",
+  tip_chord as "--tip-chord MM",
   leading_edge as "--leading-edge MM",
   trailing_edge as "--trailing-edge MM",
   spars as "--spar SIDE,AT,WIDE,DEEP",
@@ -44,15 +50,22 @@ Options is cli.Cli {
   paper as "--paper"
 }
 
+fn Options.last_chord(self) -> Chord { @tip_chord else @chord }
+
+fn Options.chords(self) -> List<Chord> {
+  if @ribs is some(count) { rib_set.chords(@chord, @last_chord(), count) } else { [@chord] }
+}
+
 fn Options.wood(self) -> Wood {
   Wood { leading_edge: @leading_edge, trailing_edge: @trailing_edge, spars: @spars }
 }
 
 // A plain run draws one whole rib, with no label or table of ribs.
-fn Options.is_plain(self) -> Bool { @wood() == Wood {} }
+fn Options.is_plain(self) -> Bool { @ribs is none and @wood() == Wood {} }
 
 type Thickness = F64 where 0.0 <= it <= 100.0, "has to be from 0 to 100 percent"
 type Camber = F64 where -100.0 <= it <= 100.0, "has to be from -100 to 100 percent"
+type TipChord = Millimeters where 1 <= it <= 1_000, "has to be from 1 to 1000 millimeters"
 
 const usual_angles: List<Degrees> = [-4.0, -2.0, 0.0, 2.0, 4.0, 6.0, 8.0, 10.0]
 
@@ -73,6 +86,7 @@ fn analyze(options: Options) -> Report {
   claim if succeeds {
     result.fit.is_close() == is_as_asked(result.fit.section.shape(), options)
       and result.chord == options.chord
+      and result.tip_chord == options.last_chord()
       and identical(result.speed, options.speed)
   }
 
@@ -99,7 +113,7 @@ fn analyze(options: Options) -> Report {
   wing = Wing.of(fit.section)
   angles = if options.angles.is_empty() { usual_angles } else { options.angles }
   lifts = angles.map(angle => wing.lift_at(angle))
-  Report { fit, chord: options.chord, speed: options.speed, lifts }
+  Report { fit, chord: options.chord, tip_chord: options.last_chord(), speed: options.speed, lifts }
 }
 
 spec fn asked_angles(options: Options) -> [Degrees] {
@@ -139,8 +153,7 @@ fn save_template(fit: Fit, ribs: [CutRib], options: Options) -> Text {
 fn run(options: Options) -> u8 {
   // Nobody gets a template of another size or shape without asking for it.
   claim before template.draw(fit, ribs, _, _) {
-    ribs is [cut]
-      and cut.whole.chord == options.chord
+    ribs.map(cut => cut.whole.chord) == options.chords()
       and (options.accept_nearest or is_as_asked(fit.section.shape(), options))
   }
 
@@ -200,7 +213,7 @@ fn run(options: Options) -> u8 {
     return complain(:no_close_shape, no_close_shape(findings.fit))
   }
 
-  ribs = rib_set.cut_all(findings.fit.section, [options.chord], options.wood()) catch misfit {
+  ribs = rib_set.cut_all(findings.fit.section, options.chords(), options.wood()) catch misfit {
     return complain(:does_not_fit, does_not_fit(misfit))
   }
 

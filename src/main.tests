@@ -184,6 +184,21 @@ test "a number that's out of range is refused" with scenarios {
       "--speed: has to be above 0 and at most 100 meters per second",
     ),
     ("-t 12 -c 4", "--chord is needed"),
+    ("-t 12 -c 4 --chord 180 --tip-chord 120", "--tip-chord needs --ribs"),
+    ("-t 12 -c 4 --chord 180 --ribs 1", "--ribs: has to be from 2 to 50"),
+    ("-t 12 -c 4 --chord 180 --ribs 51", "--ribs: has to be from 2 to 50"),
+    (
+      "-t 12 -c 4 --chord 1000.001 --ribs 2",
+      "with --ribs, --chord has to be from 1 to 1000 millimeters",
+    ),
+    (
+      "-t 12 -c 4 --chord 180 --ribs 2 --tip-chord 1000.001",
+      "--tip-chord: has to be from 1 to 1000 millimeters",
+    ),
+    (
+      "-t 12 -c 4 --chord 180 --ribs 2 --tip-chord 0.999",
+      "--tip-chord: has to be from 1 to 1000 millimeters",
+    ),
     (
       "-t 12 -c 4 --chord 180 --leading-edge 0",
       "--leading-edge: has to be above 0 and at most 100 millimeters",
@@ -340,12 +355,7 @@ const symmetric_report = """
   Angle (degrees)  Lift coefficient  Newtons per meter of span
                 4             0.472                       5.78
 
-  Lift is the total of the surface pressure. It's only shown where its coefficient is
-  within 0.0005 of the one from circulation.
-
-  These figures are for ideal flow, which leaves out drag and stall. A real wing has
-  drag and lifts less than this, more so if it's small and slow or has short wings.
-  It also stalls, often at about 10 degrees, where this table just keeps rising.
+  {small_print}
 
   """
 
@@ -389,5 +399,193 @@ test "a malformed spar is refused, with an example" with scenarios {
     outcome = run_command("-t 10 -c 0 --chord 200 --spar top,25,5,3 --spar top,25,5")
     expect outcome.exit_code == 2 and outcome.stdout == ""
     expect outcome.stderr.starts_with("wing: --spar has to be like top,25,5,3: top or bottom,")
+  })
+}
+
+const small_print = """
+  Lift is the total of the surface pressure. It's only shown where its coefficient is
+  within 0.0005 of the one from circulation.
+
+  These figures are for ideal flow, which leaves out drag and stall. A real wing has
+  drag and lifts less than this, more so if it's small and slow or has short wings.
+  It also stalls, often at about 10 degrees, where this table just keeps rising.
+  """
+
+test "a tapered set's report" with scenarios {
+  expected = """
+    Wing section, with a chord of 180 mm
+
+               Asked for   Found  On the rib
+    Thickness     12.00%  12.00%    21.60 mm
+    Camber         4.00%   4.00%     7.20 mm
+
+    It's mapped from the circle with center (-0.10146, 0.08964) and radius 1.10510.
+    Every point mapped back to within 0.000001 of where it started on that circle.
+
+    Ideal lift at 10 m/s, at sea level, for the mean chord of 150 mm
+
+    Angle (degrees)  Lift coefficient  Newtons per meter of span
+                  0             0.549                       5.04
+                  4             1.026                       9.43
+
+    {small_print}
+
+    Rib  Chord (mm)  Thickness (mm)  Nose (mm)  Tail (mm)
+      1         180            21.6        0.0        0.0
+      2         150            18.0        0.0        0.0
+      3         120            14.4        0.0        0.0
+
+    The template is in rib.pdf, on 1 sheet of A4 paper. Print it at actual size.
+
+    """
+  arguments = "-t 12 -c 4 --chord 180 --tip-chord 120 --ribs 3 -a 0 -a 4"
+  with_tool(() => {
+    expect run_command(arguments) == CommandResult { stdout: expected }
+    expect saved("rib.pdf").count(" mm chord) Tj") == 3
+  })
+}
+
+test "a set with strips and spars" with scenarios {
+  expected = """
+    Wing section, with a chord of 225 mm
+
+               Asked for   Found  On the rib
+    Thickness     12.00%  12.00%    27.00 mm
+    Camber         4.00%   4.00%     9.00 mm
+
+    It's mapped from the circle with center (-0.10146, 0.08964) and radius 1.10510.
+    Every point mapped back to within 0.000001 of where it started on that circle.
+
+    Ideal lift at 8 m/s, at sea level, for the mean chord of 180 mm
+
+    Angle (degrees)  Lift coefficient  Newtons per meter of span
+                  0             0.549                       3.87
+                  4             1.026                       7.24
+
+    {small_print}
+
+    Rib  Chord (mm)  Thickness (mm)  Nose (mm)  Tail (mm)
+      1         225            27.0       13.0        2.8
+      2         210            25.2       12.6        2.9
+      3         195            23.4       12.1        3.0
+      4         180            21.6       11.5        3.1
+      5         165            19.8       11.0        3.2
+      6         150            18.0       10.4        3.3
+      7         135            16.2        9.8        3.5
+
+    The template is in panel.pdf, on 2 sheets of Letter paper. Print it at actual size.
+
+    """
+  arguments = "-t 12 -c 4 --chord 225 --tip-chord 135 --ribs 7 --leading-edge 6 --trailing-edge 24 "
+    + "--spar top,25,5,3 --spar bottom,25,5,3 -a 0 -a 4 --speed 8 --paper letter -o panel.pdf"
+  with_tool(() => {
+    expect run_command(arguments) == CommandResult { stdout: expected }
+    expect saved("panel.pdf").count(" mm chord) Tj") == 7
+  })
+}
+
+test "a tip may be larger, and half a micrometer rounds up" with scenarios {
+  expected = """
+    Wing section, with a chord of 100 mm
+
+               Asked for   Found  On the rib
+    Thickness     10.00%  10.00%    10.00 mm
+    Camber         2.00%   2.00%     2.00 mm
+
+    It's mapped from the circle with center (-0.08342, 0.04386) and radius 1.08431.
+    Every point mapped back to within 0.000001 of where it started on that circle.
+
+    Ideal lift at 10 m/s, at sea level, for the mean chord of 125.001 mm
+
+    Angle (degrees)  Lift coefficient  Newtons per meter of span
+                  4             0.742                       5.68
+
+    {small_print}
+
+    Rib  Chord (mm)  Thickness (mm)  Nose (mm)  Tail (mm)
+      1         100            10.0        0.0        0.0
+      2     125.001            12.5        0.0        0.0
+      3     150.001            15.0        0.0        0.0
+
+    The template is in rib.pdf, on 1 sheet of A4 paper. Print it at actual size.
+
+    """
+  arguments = "-t 10 -c 2 --chord 100 --tip-chord 150.001 --ribs 3 -a 4"
+  with_tool(() => {
+    expect run_command(arguments) == CommandResult { stdout: expected }
+    expect saved("rib.pdf").count(" mm chord) Tj") == 3
+  })
+}
+
+test "a set is refused at the first rib that's too thin for its spars" with scenarios {
+  expected = """
+    Wing section, with a chord of 200 mm
+
+               Asked for  Found  On the rib
+    Thickness      9.00%  9.00%    18.00 mm
+    Camber         3.00%  3.00%     6.00 mm
+
+    It's mapped from the circle with center (-0.07432, 0.06509) and radius 1.07629.
+    Every point mapped back to within 0.000001 of where it started on that circle.
+
+    Ideal lift at 10 m/s, at sea level, for the mean chord of 140 mm
+
+    Angle (degrees)  Lift coefficient  Newtons per meter of span
+                  4             0.871                       7.47
+
+    {small_print}
+
+    """
+  arguments =
+    "-t 9 -c 3 --chord 200 --tip-chord 80 --ribs 5 " + "--spar top,30,5,5 --spar bottom,30,5,5 -a 4"
+  with_tool(() => {
+    outcome = run_command(arguments)
+    expect outcome.exit_code == 6 and outcome.stdout == expected
+    expect outcome.stderr.contains("rib 4")
+    expect read_file("rib.pdf") is none
+  })
+}
+
+test "an impossible shape is refused before its ribs are tried" with scenarios {
+  expected = """
+    No circle gives a close enough shape.
+    The nearest wing section found, with a chord of 100 mm
+
+               Asked for   Found  On the rib
+    Thickness     40.00%  37.27%    37.27 mm
+    Camber        60.00%  44.48%    44.48 mm
+
+    It's mapped from the circle with center (-0.05770, 1.15292) and radius 1.56459.
+    Every point mapped back to within 0.000001 of where it started on that circle.
+
+    Ideal lift at 10 m/s, at sea level
+
+    Angle (degrees)  Lift coefficient  Newtons per meter of span
+                  0             5.797                      35.51
+
+    {small_print}
+
+    """
+  arguments = "-t 40 -c 60 --chord 100 -a 0 --ribs 3 --spar top,25,5,90"
+  with_tool(() => {
+    outcome = run_command(arguments)
+    expect outcome.exit_code == 1 and outcome.stdout == expected
+    expect outcome.stderr.contains("--accept-nearest")
+    expect read_file("rib.pdf") is none
+  })
+}
+
+test "a set with one chord has no mean chord" with scenarios {
+  with_tool(() => {
+    output = run_command("-t 12 -c 4 --chord 180 --ribs 2 {each("", "--tip-chord 180.000")}").stdout
+    expect output.contains("at sea level\n") and lift_row(output, "4") == "4 1.026 11.31"
+    expect output.count("         180            21.6        0.0        0.0\n") == 2
+  })
+}
+
+test "every sheet of a set of the nearest shape has the warning" with scenarios {
+  with_tool(() => {
+    output = run_command("-t 40 -c 60 --chord 200 -a 0 --ribs 3 --accept-nearest").stdout
+    expect output.contains("on 3 sheets") and saved("rib.pdf").count("NOT the shape asked for") == 3
   })
 }

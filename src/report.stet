@@ -5,12 +5,14 @@ import ./figures { fixed, percent }
 import ./joukowski
 import ./lift { Lift }
 import ./rib { Chord }
+import ./rib_set
 import ./search { Fit }
 
 // In meters per second. Much faster than this, air is squeezed enough for the theory to be wrong.
 pub type Speed = F64 where 0.0 < it <= 100.0, "has to be above 0 and at most 100 meters per second"
 
-pub data Report { fit: Fit, chord: Chord, speed: Speed, lifts: List<Lift> }
+// The chord is the first rib's, and the tip chord the last's.
+pub data Report { fit: Fit, chord: Chord, tip_chord: Chord, speed: Speed, lifts: List<Lift> }
 
 const air_density = 1.225  // kg per cubic meter, at sea level and 15 C
 
@@ -86,8 +88,14 @@ fn Report.size_cells(self, name: Str, wanted: F64, found: F64) -> List<Text> {
 fn Report.about_lift(self) -> Text {
   claim result.contains(@lift_table())
 
+  basis = if @tip_chord == @chord {
+    ""
+  } else {
+    ", for the mean chord of {figures.length(@mean_chord())}"
+  }
+
   var text = """
-    Ideal lift at {@speed} m/s, at sea level
+    Ideal lift at {@speed} m/s, at sea level{basis}
 
     {@lift_table()}
     Lift is the total of the surface pressure. It's only shown where its coefficient is
@@ -137,9 +145,11 @@ fn Report.lift_cells(self, shown: Lift) -> List<Text> {
   [angle, fixed(coefficient, 3), fixed(@newtons(coefficient), 2)]
 }
 
+fn Report.mean_chord(self) -> Chord { rib_set.mean_chord(@chord, @tip_chord) }
+
 // For each meter of span.
 fn Report.newtons(self, coefficient: F64) -> F64 {
-  chord_in_meters = F64(@chord.units) / 1e6
+  chord_in_meters = F64(@mean_chord().units) / 1e6
   coefficient * 0.5 * air_density * @speed * @speed * chord_in_meters
 }
 

@@ -1,15 +1,32 @@
 // A wing's ribs, which are numbered from 1. They all have the same section and take the same wood.
 import ./cutting { CutRib, Shortage }
-import ./rib { Chord, Rib }
+import ./rib { Chord, Millimeters, Rib }
 import ./section { Section }
 import ./wood { Wood }
+
+pub type RibCount = Int where 2 <= it <= 50, "has to be from 2 to 50"
+
+pub fn chords(root: Chord, tip: Chord, count: RibCount) -> List<Chord> {
+  List.filled_by(count, at => chord_between(root, tip, at, count - 1))
+}
+
+pub fn mean_chord(root: Chord, tip: Chord) -> Chord { chord_between(root, tip, 1, 2) }
+
+// The chord after some of the even steps from root to tip. It's the chord that's rounded, and not
+// the step, so a half goes up whichever way the wing tapers.
+fn chord_between(root: Chord, tip: Chord, step: Int, steps: Int) -> Chord {
+  require 0 <= step <= steps and 1 <= steps < 50
+
+  weighted = root.units * (steps - step) + tip.units * step
+  Millimeters.units((2 * weighted + steps) / (2 * steps))
+}
 
 // The first rib that would have too little wood.
 pub data Misfit { number: Int, chord: Chord, shortage: Shortage }
 
-pub fn cut_all(section: Section, chords: [Chord], wood: Wood) -> List<CutRib> {
+pub fn cut_all(section: Section, rib_chords: [Chord], wood: Wood) -> List<CutRib> {
   var ribs = List<CutRib>()
-  for at, chord in chords {
+  for at, chord in rib_chords {
     cut = CutRib.of(Rib.of(section, chord), wood) catch shortage {
       fail Misfit { number: at + 1, chord, shortage }
     }
