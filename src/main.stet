@@ -53,6 +53,9 @@ Options is cli.Cli {
 fn Options.last_chord(self) -> Chord { @tip_chord else @chord }
 
 fn Options.chords(self) -> List<Chord> {
+  claim result.size == (@ribs else 1) and result[0] == @chord
+  claim result[result.size - 1] == (@tip_chord else @chord)
+
   if @ribs is some(count) { rib_set.chords(@chord, @last_chord(), count) } else { [@chord] }
 }
 
@@ -160,7 +163,11 @@ fn run(options: Options) -> u8 {
   // What's drawn is the section in the report, cut for the wood that was given.
   claim before template.draw(fit, drawn, _, _) {
     any rib_set.cut_all(section, _, wood) returned ribs {
-      identical(section, fit.section) and wood == options.wood() and ribs == drawn
+      identical(section, fit.section)
+        and wood.leading_edge == options.leading_edge
+        and wood.trailing_edge == options.trailing_edge
+        and wood.spars == options.spars
+        and ribs == drawn
     }
   }
 
@@ -201,6 +208,9 @@ fn run(options: Options) -> u8 {
         io.save never called and result == 1
       }
   }
+
+  // With no wood to fit, no rib is refused.
+  claim if succeeds and options.wood() == Wood {} { result != 6 }
 
   // Only a point that strayed or a write that failed can keep it from that.
   claim if fails {

@@ -23,6 +23,21 @@ pub type Stack {
   // The rows of sheets that its tallest rib needs.
   rows: Int,
 }
+  claim @ribs.size >= 1 and @heights.low == @ribs[@ribs.size - 1].low()
+  claim every placed in @ribs {
+    placed.cut.whole.chord.units <= @length
+      and @heights.low <= placed.low()
+      and placed.high() <= @heights.high
+  }
+  claim every at in 1..@ribs.size { 5_000 <= @ribs[at - 1].low() - @ribs[at].high() <= 12_000 }
+
+  // No rib is over another.
+  claim every later in 0..@ribs.size {
+    every earlier in 0..later { @ribs[later].high() < @ribs[earlier].low() }
+  }
+
+spec fn Placed.low(self) -> Int { @level + @cut.heights.low }
+spec fn Placed.high(self) -> Int { @level + @cut.heights.high }
 
 // The spot is in the box round the ribs, as are the straight pieces between their points.
 pub spec fn Stack.covers(self, spot: Spot) -> Bool {
@@ -30,8 +45,12 @@ pub spec fn Stack.covers(self, spot: Spot) -> Bool {
 }
 
 pub fn stack_up(ribs: [CutRib]) -> List<Stack> {
+  claim are_in_order(result.flat_map(stack => stack.ribs), ribs)
+
   var stacks = List<Stack>()
   for at, cut in ribs {
+    invariant are_in_order(stacks.flat_map(stack => stack.ribs), ribs[..at])
+
     if stacks.size > 0 and stacks[stacks.size - 1].has_room_for(cut) {
       stacks[stacks.size - 1].add(at + 1, cut)
     } else {
@@ -40,6 +59,12 @@ pub fn stack_up(ribs: [CutRib]) -> List<Stack> {
   }
 
   stacks
+}
+
+// Each rib is placed once, in order, with its own number.
+spec fn are_in_order(all: [Placed], ribs: [CutRib]) -> Bool {
+  all.size == ribs.size
+    and every at, placed in all { placed.number == at + 1 and placed.cut == ribs[at] }
 }
 
 fn Stack.of(number: Int, cut: CutRib) -> Stack {

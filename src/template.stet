@@ -90,8 +90,16 @@ fn title_for(fit: Fit, stack: Stack, rib_count: Int) -> Text {
 
 // The lines in the cutting pen are the ribs' outlines, in order, each moved to its own level.
 spec fn cuts_out(drawing: Drawing, stack: Stack) -> Bool {
-  drawing.lines.filter(line => line.pen == :cut).map(line => line.spots)
-    == stack.ribs.map(placed => placed.moved(placed.cut.outline))
+  cut_lines(drawing).size == stack.ribs.size and every at, placed in stack.ribs {
+    is_moved(cut_lines(drawing)[at].spots, placed.cut.outline, placed.level)
+  }
+}
+
+spec fn cut_lines(drawing: Drawing) -> [pdf.Line] { drawing.lines.filter(line => line.pen == :cut) }
+
+spec fn is_moved(moved: [Spot], line: [Spot], up: Int) -> Bool {
+  moved.size == line.size
+    and every at, spot in line { moved[at].x == spot.x and moved[at].y == spot.y + up }
 }
 
 spec fn cuts_nothing(page: Drawing) -> Bool {
@@ -131,7 +139,12 @@ fn figure(stack: Stack, has_labels: Bool) -> Drawing {
   claim cuts_out(result, stack)
 
   var drawing = Drawing.new()
-  for placed in stack.ribs {
+  for at, placed in stack.ribs {
+    invariant cut_lines(drawing).size == at
+    invariant every done in 0..at {
+      is_moved(cut_lines(drawing)[done].spots, stack.ribs[done].cut.outline, stack.ribs[done].level)
+    }
+
     draw_guides(edit drawing, placed)
     drawing.line(:cut, placed.moved(placed.cut.outline))
     if has_labels { draw_label(edit drawing, placed) }
@@ -142,6 +155,8 @@ fn figure(stack: Stack, has_labels: Bool) -> Drawing {
 
 // The chord line, which has a tick at each tenth, and the ends that come off.
 fn draw_guides(edit drawing: Drawing, placed: Placed) {
+  claim cut_lines(drawing) == cut_lines(old drawing)
+
   length = placed.cut.whole.chord.units
   drawing.line(:dashed, placed.moved([Spot { x: 0, y: 0 }, Spot { x: length, y: 0 }]))
   for tenth in 1..10 {
