@@ -55,6 +55,9 @@ fn Options.last_chord(self) -> Chord { @tip_chord else @chord }
 fn Options.chords(self) -> List<Chord> {
   claim result.size == (@ribs else 1) and result[0] == @chord
   claim result[result.size - 1] == (@tip_chord else @chord)
+  claim if @ribs is some(count) {
+    result == rib_set.chords(@chord, @tip_chord else @chord, count)
+  }
 
   if @ribs is some(count) { rib_set.chords(@chord, @last_chord(), count) } else { [@chord] }
 }
