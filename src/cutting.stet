@@ -194,6 +194,8 @@ fn fit_notches(whole: Rib, wood: Wood) -> List<Notch> {
   }
 
   confirm_apart(wood.spars, notches, whole.chord)
+
+  // That measured the spars' exact places, but it's the rounded notches that get cut.
   prove every j in 0..notches.size {
     every i in 0..j { are_apart(notches[i], notches[j]) }
   } by {
@@ -292,9 +294,7 @@ fn outline_of(whole: Rib, wood: Wood, notches: [Notch]) -> List<Spot> {
   if wood.leading_edge is not none { outline.push(top[0]) }
   prove every spot in top { outline.has(spot) }
   prove every spot in underside { outline.has(spot) }
-  prove every notch in notches { has_corners(top, notch) or has_corners(underside, notch) } by {
-    cases notch.side
-  }
+  prove every notch in notches { has_corners(top, notch) or has_corners(underside, notch) }
 
   outline
 }

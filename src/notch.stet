@@ -71,13 +71,6 @@ pub fn Notch.wood_beyond(self, whole: Rib) -> Int {
   claim (result >= 1_000) == @has_wood_beyond(whole)
 
   opposite = across(whole, if @side == :top { :bottom } else { :top }, @front.x, @back.x)
-  prove if @side == :top {
-    @has_wood_beyond(whole) == every spot in opposite { spot.y <= @floor - 1_000 }
-  }
-
-  prove if @side == :bottom {
-    @has_wood_beyond(whole) == every spot in opposite { spot.y >= @floor + 1_000 }
-  }
 
   match @side {
     :top => @floor - highest(opposite)

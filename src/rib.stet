@@ -78,6 +78,8 @@ pub fn spot_at(line: [Spot], x: Int, rounding: Round) -> Spot {
     else panic("a share of a rise fits in an Int")
   spec run = to.x - from.x
   spec rest = (to.y - from.y) * (x - from.x) - rise * run
+
+  // The rest is less than one run, so it only decides the sign at the rounded height itself.
   prove every y: Int { excess(line, x, y) == (from.y + rise - y) * run + rest }
   prove every y: Int {
     if y < from.y + rise { (from.y + rise - y) * run >= run }

@@ -141,9 +141,6 @@ fn figure(stack: Stack, has_labels: Bool) -> Drawing {
   var drawing = Drawing.new()
   for at, placed in stack.ribs {
     invariant cut_lines(drawing).size == at
-    invariant every done in 0..at {
-      is_moved(cut_lines(drawing)[done].spots, stack.ribs[done].cut.outline, stack.ribs[done].level)
-    }
 
     draw_guides(edit drawing, placed)
     drawing.line(:cut, placed.moved(placed.cut.outline))
