@@ -2,6 +2,7 @@
 
 Give it a thickness, a camber and a chord. It finds the circle that the Joukowski mapping turns into
 that wing section, prints a table of ideal lift, and saves a full-size rib template as a PDF.
+It can also draw a wing's whole set of ribs, cut for spars and edge strips.
 
 ## Running it
 It needs Linux, the GNU C library (for `cexp` and `csqrt`) and a C compiler. Build it with
@@ -18,6 +19,23 @@ several sheets, which overlap so that their crosses meet.
 
 The lift is for ideal flow, which leaves out drag and stall, so a real wing does worse.
 
+### Sets of ribs, spars and edge strips
+
+    out/wing -t 12 -c 4 --chord 225 --tip-chord 135 --ribs 7 \
+      --leading-edge 6 --trailing-edge 24 --spar top,25,5,3 --spar bottom,25,5,3
+
+- `--ribs` draws 2 to 50 ribs, whose chords step evenly from `--chord` to `--tip-chord`. They share
+  sheets. Only join sheets that have the same title.
+- `--leading-edge` and `--trailing-edge` cut that many millimeters off the nose or tail. What comes
+  off is dashed. The report's table of ribs has the height of each cut end, for choosing strips.
+- `--spar top,25,5,3` notches the top at 25% of each rib's whole chord, 5 mm wide and 3 mm deep.
+  Repeat it for more spars.
+
+Strips and spars work on a single rib too. If any rib would be left with under 1 mm of wood between
+its ends or around a notch, nothing is saved. NOTES.md says how that's measured.
+
+### Exit codes
+
 | Exit code | Meaning |
 |-|-|
 | 0 | The report is printed and the template is saved. |
@@ -26,17 +44,31 @@ The lift is for ideal flow, which leaves out drag and stall, so a real wing does
 | 3 | The report or the template couldn't be written. |
 | 4 | The template is saved, but some lift is withheld, as pressure and circulation disagree. |
 | 5 | A point didn't map back to the circle, so nothing is reported or saved. No input is known to do this. |
+| 6 | A rib would lack 1 mm of wood, so nothing is saved. The message says which rib, and where. |
 
 ## How sure you can be
 **Proved,** each as far as it says
-- **Size.** A template has one line to cut, which is the section's outline at the chord that you
-  gave. It's exactly that long, and each point is within a micrometer of the section's at that scale.
-  Every part of it is on a sheet of the paper that you chose, at least 10 mm from the edges. The
-  file that's saved is the PDF made from those sheets. Writing them as PDF, with its scale, is only
-  tested, as are the file's name, the rulers and the marks for joining sheets.
+- **Size.** A template has one line to cut for each rib, in order. Their chords step evenly from
+  `--chord` to `--tip-chord`, rounded to 0.001 mm, halves up. With no strips or spars, the line is the
+  section's outline: it's exactly its chord long, and each point is within a micrometer of the
+  section's at that scale.
+- **Cuts.** With strips or spars, the line is closed, and stops short of the nose and tail by exactly
+  the strips' sizes. It has the four corners of each notch, which is exactly as wide as its spar, and
+  has its place and depth to within a micrometer, never shallower. It has every point of the outline
+  that isn't cut away, and no others but the notches' corners and points on a surface at a cut end.
+  That those points are joined in the right order, with the ends square, is only tested.
+- **Wood.** Every rib that's drawn keeps 1 mm: between its ends, between each notch and either end,
+  from a notch's floor to the opposite surface, and between any two notches, along the chord or from a
+  top one's floor down to a bottom one's. Ribs are only refused for wood if one of them really lacks
+  it, and then nothing is saved and the exit code is 6. That the message names the first such rib is
+  only tested.
+- **Sheets.** Every part of each line to cut is on a sheet of the paper that you chose, at least 10 mm
+  from the edges, and at least 5 mm above the next rib there. The file that's saved is the PDF made
+  from those sheets. Writing them as PDF, with its scale, is only tested, as are the file's name, the
+  rulers and the marks for joining sheets.
 - **Shape.** A template is saved if the section's measured thickness and camber are within 0.02% of
-  the chord of yours, or if you pass `--accept-nearest`, and never otherwise. Only exit codes 3 and 5,
-  or a crash, can get in the way. The measuring is only tested.
+  the chord of yours, or if you pass `--accept-nearest`, and never otherwise. Only exit codes 3, 5
+  and 6, or a crash, can get in the way. The measuring is only tested.
 - **A shape that wasn't found.** The report begins "No circle gives a close enough shape" exactly
   when the section misses by more than that, and it gives that section's thickness and camber.
   The exit code is then 1, unless you accept it, in which case every sheet says that it's not the
@@ -58,6 +90,11 @@ formulas, the complex arithmetic, and that the starting points lie on the circle
   circles don't count.
 - The lift matches textbook formulas, in the printed table too, and a separate panel method that's
   run on the template's outline.
+- Ribs are at most 12 mm apart, as many share a sheet as fit, and one that fits on a sheet isn't
+  split. Their labels are clear of the lines to cut, and the ends that come off are dashed.
+- The table of ribs, and that a tapered wing's newtons are for its mean chord.
+- A script compares the built program's sets, up to the largest, with a separate model of the rules
+  for chords, cuts and wood.
 - Generated drawings read back from the PDF unchanged. A script also reads the built program's PDF,
   joins its sheets and measures the rib. It hasn't been tried in a PDF viewer or on a printer.
 - A save that's cut short leaves the old template or the new one.
