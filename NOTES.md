@@ -1,12 +1,10 @@
 # Notes
 
 ## Open questions about the spec
-- **How many sheets may be joined, so that more ribs fit?** Taken as no more rows than the tallest of
-  those ribs needs alone, and no more columns than the longest needs. So two 600 mm ribs that are each
-  80 mm tall get a row of three sheets each. Joining rows as well would sometimes save paper, but
-  would run a seam along a rib.
-- **Between what are ribs 5 to 12 mm apart?** Taken as from the lowest point of one to the highest of
-  the next, with their dashed ends counted.
+- **Should a glider's angle be given where pressure and circulation disagree?** Taken as no, by rule 4,
+  since "The section gives that at 2.3 degrees" is a lift figure. The second line is then "The angle
+  is withheld, as pressure and circulation disagree.", and the exit code is 4, as for a withheld row.
+  "Less than that even at 10 degrees" gives no figure, so it's still said if both are too little.
 
 ## Rules that must always hold
 1. Every rib prints at its own chord, and every notch and cut at the size I gave, with none of it off
@@ -20,6 +18,9 @@
    between a notch and either end; from a notch's floor to the opposite surface; and between two
    notches, along the chord or, for a top and a bottom one, from floor to floor.
 8. Apart from its notches and cut ends, every rib is the section in the report.
+9. The angle that I'm given is the one, to a tenth of a degree, at which the section in the report
+   carries my glider in ideal flow.
+10. Weight and span never change the template.
 
 ## Other rules
 - The chord runs from the trailing edge to the point farthest from it. Thickness, camber and the
@@ -46,8 +47,17 @@
   Nose and Tail are the heights of the cut ends, or 0.0 if uncut.
 - Lift in newtons is per meter of span, in air of 1.225 kg per cubic meter. If the tip chord differs,
   it's for the mean of the two chords, rounded as above. The rest of the report describes rib 1.
-- Ribs lie 6 mm apart, in order, with their noses in line. As many share a sheet, or joined sheets, as
-  fit. One that's up to 235 mm long and 145 mm tall is always whole on one sheet.
+- A glider's weight in grams and its span in millimeters are each from 1 to 100,000, to at most three
+  decimals. On their own they bring no table of ribs and no labels.
+- A kilogram weighs 9.81 newtons. A glider takes the coefficient at which the table's newtons per
+  meter, times the span, equal its weight. Below about 1e-150 m/s, that can read "Infinity".
+- A glider's angle is found before it or the coefficient is rounded, and doesn't depend on the table's
+  angles. So 10.01 degrees is past the limit of 10. There's no such limit on a negative angle.
+- Ribs lie in order, with their noses in line, 6 mm from the lowest point of one to the highest of the
+  next, dashed ends included. As many share a sheet, or joined sheets, as fit. One that's up to 235 mm
+  long and 145 mm tall is always whole on one sheet.
+- Joined sheets get no more rows than their tallest rib needs alone, and no more columns than their
+  longest needs.
 - With `--ribs` or any wood, each rib's number and chord are written under its nose. In a set, each
   sheet's title says which ribs it's for, and only sheets with the same title are joined.
 - Lift is withheld angle by angle. That happens to sections under about 0.2% thick, or under about
