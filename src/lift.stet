@@ -14,6 +14,12 @@ pub const tolerance = 0.0005
 // front.
 pub type Degrees = F64 where -90.0 <= it <= 90.0, "has to be from -90 to 90 degrees"
 
+// Past this, a real wing is expected to stall.
+pub const stall_angle: Degrees = 10.0
+
+// In degrees. It's far finer than the tenth that's shown, so that rounding goes the right way.
+const angle_precision = 1e-9
+
 // The figures are private, so the only way to a lift that can be reported is `coefficient`.
 pub type Lift { pub readonly angle: Degrees, from_pressure: F64, from_circulation: F64 }
 
@@ -94,6 +100,37 @@ pub fn Wing.lift_at(self, angle: Degrees) -> Lift {
     from_pressure: @pressure_force(stream).im,
     from_circulation: 2.0 * @circulation(stream) / @chord.abs(),  // the Kutta-Joukowski theorem
   }
+}
+
+// The angle of attack at which a wing gives some lift, or why there's none to report.
+pub type Attack = at(Degrees) | past_stall | withheld
+
+// An angle says what the lift is there, so it's withheld wherever that lift would be.
+pub fn Wing.angle_for(self, needed: F64) -> Attack {
+  require needed > 0.0
+
+  most = @lift_at(stall_angle)
+  if needed <= most.from_circulation {
+    found = @first_to_reach(needed, most)
+    return if found.coefficient() is none { :withheld } else { :at(found.angle) }
+  }
+
+  // Two figures that differ may still agree that the lift is too little.
+  if most.coefficient() is none and not (most.from_pressure < needed) { return :withheld }
+  :past_stall
+}
+
+// Bisects on the figure from circulation, which holds however sharp the nose is. From the angle of
+// no lift it rises all the way to the stall, so it passes what's needed just once.
+fn Wing.first_to_reach(self, needed: F64, enough: Lift) -> Lift {
+  var low = @lift_at(-90.0), high = enough
+  if not (low.from_circulation < needed) { panic("no section lifts with its nose straight down") }
+  while high.angle - low.angle > angle_precision {
+    middle = @lift_at((low.angle + high.angle) / 2.0)
+    if middle.from_circulation < needed { low = middle } else { high = middle }
+  }
+
+  high
 }
 
 // The air's velocity far from the wing.

@@ -74,3 +74,50 @@ test "one wrong root is enough to stop a wing, at a panel's end or at its middle
   Libm.csqrt.answer_next(roots)
   expect wing_at(-0.1, 0.1) fails joukowski.Strayed { .. }
 }
+
+fn angle_of(attack: Attack) -> Degrees {
+  :at(angle) = attack else panic("there's no angle")
+  angle
+}
+
+test "a symmetric section needs the textbook's angle" {
+  needed = each(1e-9, 0.5, 1.19)
+  chord = 2.0 + 1.2 + 1.0 / 1.2
+  expected = (needed * chord / (8.0 * pi * 1.1)).asin().to_degrees()
+  expect angle_of(wing_at(-0.1, 0.0).angle_for(needed)).is_near(expected, 1e-8)
+}
+
+test "an angle is found again from its lift, up to the stall" (left: Left, up: Up, angle: Degrees) {
+  wing = wing_at(-left, up)
+  needed = wing.lift_at(angle).from_circulation
+  if needed > 0.0 and angle <= 10.0 {
+    expect angle_of(wing.angle_for(needed)).is_near(angle, 1e-8)
+  } else if needed > wing.lift_at(10.0).from_circulation and needed > 0.0 {
+    expect wing.angle_for(needed) == :past_stall
+  }
+}
+
+test "the stall is at exactly 10 degrees" {
+  wing = wing_at(-0.1, 0.1)
+  most = wing.lift_at(10.0).from_circulation
+  expect angle_of(wing.angle_for(most)) == 10.0
+  expect wing.angle_for(each(most + 1e-12, 100.0, F64.infinity())) == :past_stall
+}
+
+test "a section that bows far downward lifts nothing before the stall" {
+  expect wing_at(-0.1, -0.6).angle_for(1e-9) == :past_stall
+}
+
+test "an angle is withheld if the lift there is, whatever happens at 10 degrees" {
+  wing = wing_at(-0.0001, 0.1)
+  expect wing.lift_at(8.0).coefficient() is none and wing.lift_at(10.0).coefficient() is none
+  expect wing.angle_for(wing.lift_at(8.0).from_circulation) == :withheld
+  expect angle_of(wing.angle_for(reported(wing, 0.0))).is_near(0.0, 0.005)
+}
+
+test "where the figures differ at 10 degrees, a stall takes both to be too little" {
+  wing = wing_at(-0.0001, each(0.0, 0.1))
+  Lift { from_pressure, from_circulation, .. } = wing.lift_at(10.0)
+  expect wing.angle_for((from_pressure + from_circulation) / 2.0) == :withheld
+  expect wing.angle_for(max(from_pressure, from_circulation) + 0.001) == :past_stall
+}
