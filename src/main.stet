@@ -4,9 +4,10 @@ import io
 import system
 import ./cutting { CutRib }
 import ./figures
+import ./glider { Glider, Span, Weight }
 import ./joukowski
 import ./lift { Degrees, Wing }
-import ./report { Report, Speed }
+import ./report { Flight, Report, Speed }
 import ./rib { Chord, Millimeters }
 import ./rib_set { Misfit, RibCount }
 import ./search { Fit }
@@ -28,12 +29,16 @@ data Options {
   spars: List<Spar>,
   angles: List<Degrees>,  // an angle of attack for the table, in place of -4, -2 ... 10
   speed: Speed = 10.0,    // airspeed, in meters per second
+  weight: Weight?,        // the whole glider's, to find the angle that carries it (needs --span)
+  span: Span?,            // the whole wing's, in millimeters (needs --weight)
   out: cli.File?,         // where to save the template, in place of rib.pdf
   paper: Paper = :a4,     // the paper to print it on
   accept_nearest: Bool,   // if no circle gives this shape, draw the nearest one
 }
   where tip_chord is none or ribs is not none, "--tip-chord needs --ribs",
-    ribs is none or chord <= 1_000, "with --ribs, --chord has to be from 1 to 1000 millimeters"
+    ribs is none or chord <= 1_000, "with --ribs, --chord has to be from 1 to 1000 millimeters",
+    weight is none or span is not none, "--weight needs --span",
+    span is none or weight is not none, "--span needs --weight"
 
 Options is cli.Cli {
   thickness as "-t --thickness PERCENT",
@@ -46,6 +51,8 @@ Options is cli.Cli {
   spars as "--spar SIDE,AT,WIDE,DEEP",
   angles as "-a --angle DEGREES",
   speed as "--speed M/S",
+  weight as "--weight GRAMS",
+  span as "--span MM",
   out as "-o --out FILE",
   paper as "--paper"
 }
@@ -65,6 +72,8 @@ fn Options.chords(self) -> List<Chord> {
 fn Options.wood(self) -> Wood {
   Wood { leading_edge: @leading_edge, trailing_edge: @trailing_edge, spars: @spars }
 }
+
+fn Options.glider(self) -> Glider? { Glider { weight: try @weight, span: try @span } }
 
 // A plain run draws one whole rib, with no label or table of ribs.
 fn Options.is_plain(self) -> Bool { @ribs is none and @wood() == Wood {} }
@@ -119,7 +128,20 @@ fn analyze(options: Options) -> Report {
   wing = Wing.of(fit.section)
   angles = if options.angles.is_empty() { usual_angles } else { options.angles }
   lifts = angles.map(angle => wing.lift_at(angle))
-  Report { fit, chord: options.chord, tip_chord: options.last_chord(), speed: options.speed, lifts }
+  var findings = Report {
+    fit,
+    chord: options.chord,
+    tip_chord: options.last_chord(),
+    speed: options.speed,
+    lifts,
+  }
+
+  if options.glider() is some(carried) {
+    attack = wing.angle_for(findings.coefficient_for(carried))
+    findings.flight = Flight { glider: carried, attack }
+  }
+
+  findings
 }
 
 spec fn asked_angles(options: Options) -> [Degrees] {

@@ -211,6 +211,32 @@ test "a number that's out of range is refused" with scenarios {
       "-t 12 -c 4 --chord 180 --trailing-edge 5.0001",
       "--trailing-edge has to be a number with at most 3 decimal places",
     ),
+    ("-t 12 -c 4 --chord 180 --weight 500", "--weight needs --span"),
+    ("-t 12 -c 4 --chord 180 --span 1200", "--span needs --weight"),
+    (
+      "-t 12 -c 4 --chord 180 --weight 0.999 --span 1200",
+      "--weight: has to be from 1 to 100000 grams",
+    ),
+    (
+      "-t 12 -c 4 --chord 180 --weight 100000.001 --span 1200",
+      "--weight: has to be from 1 to 100000 grams",
+    ),
+    (
+      "-t 12 -c 4 --chord 180 --weight 500.0001 --span 1200",
+      "--weight has to be a number with at most 3 decimal places",
+    ),
+    (
+      "-t 12 -c 4 --chord 180 --weight 500 --span 0.999",
+      "--span: has to be from 1 to 100000 millimeters",
+    ),
+    (
+      "-t 12 -c 4 --chord 180 --weight 500 --span 100000.001",
+      "--span: has to be from 1 to 100000 millimeters",
+    ),
+    (
+      "-t 12 -c 4 --chord 180 --weight 500 --span 1200.0001",
+      "--span has to be a number with at most 3 decimal places",
+    ),
   )
   with_tool(() => {
     expect run_command(arguments)
@@ -587,5 +613,110 @@ test "every sheet of a set of the nearest shape has the warning" with scenarios 
   with_tool(() => {
     output = run_command("-t 40 -c 60 --chord 200 -a 0 --ribs 3 --accept-nearest").stdout
     expect output.contains("on 3 sheets") and saved("rib.pdf").count("NOT the shape asked for") == 3
+  })
+}
+
+// Weight and span add their two lines below the table of lift, and change nothing else at all.
+fn check_flight(arguments: Str, weight_and_span: Str, carrying: Str, verdict: Str) {
+  write_file("rib.pdf", "an older template")
+  without = run_command(arguments)
+  drawn = saved("rib.pdf")
+
+  write_file("rib.pdf", "an older template")
+  lines = "\n\nCarrying {carrying}\nThe section gives {verdict}\n\nLift is the total"
+  expected = without.stdout.replace("\n\nLift is the total", lines)
+  expect expected != without.stdout
+  expect run_command("{arguments} {weight_and_span}")
+    == CommandResult { ..without, stdout: expected }
+  expect saved("rib.pdf") == drawn
+}
+
+test "a glider's coefficient and angle are right below the table of lift" with scenarios {
+  with_tool(
+    () => check_flight(
+      "-t 12 -c 4 --chord 180",
+      "--weight 500 --span 1200",
+      "500 g on a span of 1200 mm takes a lift coefficient of 0.371.",
+      "that at -1.5 degrees.",
+    )
+  )
+}
+
+test "a tapered wing carries its glider on the mean chord" with scenarios {
+  with_tool(
+    () => check_flight(
+      "-t 12 -c 4 --chord 225 --tip-chord 135 --ribs 3 --trailing-edge 24 --speed 7 -a 0",
+      "--weight 820 --span 1800",
+      "820 g on a span of 1800 mm takes a lift coefficient of 0.827.",
+      "that at 2.3 degrees.",
+    )
+  )
+}
+
+test "weight and span are written without trailing zeros" with scenarios {
+  with_tool(
+    () => check_flight(
+      "-t 10 -c -2 --chord 120 --speed 5.5 -a 0 -a 4",
+      "--weight 63.750 --span 762.25",
+      "63.75 g on a span of 762.25 mm takes a lift coefficient of 0.369.",
+      "that at 5.4 degrees.",
+    )
+  )
+}
+
+test "an angle that's just under zero has no minus sign" with scenarios {
+  with_tool(
+    () => check_flight(
+      "-t 12 -c 4 --chord 180 -a 4",
+      "--weight 921 --span 1500",
+      "921 g on a span of 1500 mm takes a lift coefficient of 0.546.",
+      "that at 0.0 degrees.",
+    )
+  )
+}
+
+test "there's no angle past the stall, even if the table goes that far" with scenarios {
+  with_tool(
+    () => check_flight(
+      "-t 9 -c 3 --chord 150 --speed 6 -a 12",
+      "--weight 650 --span 1200",
+      "650 g on a span of 1200 mm takes a lift coefficient of 1.607.",
+      "less than that even at 10 degrees.",
+    )
+  )
+}
+
+test "the angle is given even if the ribs are refused" with scenarios {
+  with_tool(
+    () => check_flight(
+      "-t 9 -c 3 --chord 200 --tip-chord 80 --ribs 5 --spar top,30,5,5 --spar bottom,30,5,5 -a 4",
+      "--weight 350 --span 1400",
+      "350 g on a span of 1400 mm takes a lift coefficient of 0.286.",
+      "that at -1.0 degrees.",
+    )
+  )
+}
+
+test "the help has weight and span" with scenarios {
+  with_tool(() => {
+    help = run_command("--help").stdout
+    expect help.contains("--weight GRAMS") and help.contains("--span MM")
+  })
+}
+
+test "an angle is withheld where its lift would be, though the table's rows agree" with scenarios {
+  with_tool(() => {
+    expect lift_row(run_command("-t 0 -c 4 --chord 180 -a 5").stdout, "5") == "5 withheld withheld"
+
+    // By circulation alone, this would take 5 degrees.
+    outcome = run_command("-t 0 -c 4 --chord 180 -a 0 --weight 1178 --span 1000")
+    expect outcome.exit_code == 4
+    expect outcome.stderr == "wing: lift is withheld where pressure and circulation disagree\n"
+    expect lift_row(outcome.stdout, "0") == "0 0.503 5.54"
+    expect outcome.stdout.contains(
+      "of 1.048.\nThe angle is withheld, as pressure and circulation disagree.\n\nLift is"
+    )
+    expect outcome.stdout.contains("Where it's withheld")
+    expect read_file("rib.pdf") is not none
   })
 }

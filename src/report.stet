@@ -1,9 +1,11 @@
-// The text that's printed: the section that was found, and its tables of lift and of ribs.
+// The text that's printed: the section that was found, its tables of lift and of ribs, and the
+// angle that carries a glider.
 import unicode
 import ./cutting { CutRib }
 import ./figures { fixed, percent }
+import ./glider { Glider }
 import ./joukowski
-import ./lift { Lift }
+import ./lift { Attack, Lift }
 import ./rib { Chord }
 import ./rib_set
 import ./search { Fit }
@@ -12,7 +14,17 @@ import ./search { Fit }
 pub type Speed = F64 where 0.0 < it <= 100.0, "has to be above 0 and at most 100 meters per second"
 
 // The chord is the first rib's, and the tip chord the last's.
-pub data Report { fit: Fit, chord: Chord, tip_chord: Chord, speed: Speed, lifts: List<Lift> }
+pub data Report {
+  fit: Fit,
+  chord: Chord,
+  tip_chord: Chord,
+  speed: Speed,
+  lifts: List<Lift>,
+  flight: Flight? = none,
+}
+
+// A glider, and the angle that carries it.
+pub data Flight { glider: Glider, attack: Attack }
 
 const air_density = 1.225  // kg per cubic meter, at sea level and 15 C
 
@@ -24,6 +36,7 @@ const caution = """
 
 pub fn Report.has_all_lift(self) -> Bool {
   @lifts.all(each_lift => each_lift.coefficient() is not none)
+    and @flight?.attack is not some(:withheld)
 }
 
 pub fn Report.text(self) -> Text {
@@ -94,11 +107,12 @@ fn Report.about_lift(self) -> Text {
     ", for the mean chord of {figures.length(@mean_chord())}"
   }
 
+  flight_lines = if @flight is some(flight) { "{@about_flight(flight)}\n" } else { "" }
   var text = """
     Ideal lift at {@speed} m/s, at sea level{basis}
 
     {@lift_table()}
-    Lift is the total of the surface pressure. It's only shown where its coefficient is
+    {flight_lines}Lift is the total of the surface pressure. It's only shown where its coefficient is
     within {lift.tolerance} of the one from circulation.
 
     """
@@ -143,6 +157,27 @@ fn Report.lift_cells(self, shown: Lift) -> List<Text> {
   angle = "{shown.angle}"
   coefficient = shown.coefficient() else return [angle, "withheld", "withheld"]
   [angle, fixed(coefficient, 3), fixed(@newtons(coefficient), 2)]
+}
+
+fn Report.about_flight(self, flight: Flight) -> Text {
+  Glider { weight, span } = flight.glider
+  needed = fixed(@coefficient_for(flight.glider), 3)
+  verdict = match flight.attack {
+    :at(angle) => "The section gives that at {fixed(angle, 1)} degrees."
+    :past_stall => "The section gives less than that even at {lift.stall_angle} degrees."
+    :withheld => "The angle is withheld, as pressure and circulation disagree."
+  }
+
+  """
+    Carrying {figures.exact(weight)} g on a span of {figures.length(span)} takes a lift coefficient of {needed}.
+    {verdict}
+
+    """
+}
+
+// The coefficient at which the table's newtons would carry the glider.
+pub fn Report.coefficient_for(self, carried: Glider) -> F64 {
+  carried.newtons_per_meter() / @newtons(1.0)
 }
 
 fn Report.mean_chord(self) -> Chord { rib_set.mean_chord(@chord, @tip_chord) }
