@@ -720,3 +720,115 @@ test "an angle is withheld where its lift would be, though the table's rows agre
     expect read_file("rib.pdf") is not none
   })
 }
+
+test "a glider that's far too heavy for a thin section is told so, with no error" with scenarios {
+  with_tool(() => {
+    check_flight(
+      "-t 0 -c 4 --chord 180 -a 0",
+      "--weight 5000 --span 1000",
+      "5000 g on a span of 1000 mm takes a lift coefficient of 4.449.",
+      "less than that even at 10 degrees.",
+    )
+  })
+}
+
+// 1,946 g takes 9.99 degrees, and 1,948 g takes 10.01.
+test "the limit of 10 degrees is applied before the angle is rounded" with scenarios {
+  (weight, coefficient, verdict) = each(
+    (1946, "1.732", "that at 10.0 degrees."),
+    (1948, "1.733", "less than that even at 10 degrees."),
+  )
+  with_tool(() => {
+    check_flight(
+      "-t 12 -c 4 --chord 180 -a 0",
+      "--weight {weight} --span 1000",
+      "{weight} g on a span of 1000 mm takes a lift coefficient of {coefficient}.",
+      verdict,
+    )
+  })
+}
+
+test "the angle is the nearest section's if that's the one in the report" with scenarios {
+  with_tool(() => {
+    check_flight(
+      "-t 40 -c 60 --chord 180 -a 0 {each("", "--accept-nearest")}",
+      "--weight 500 --span 1200",
+      "500 g on a span of 1200 mm takes a lift coefficient of 0.371.",
+      "that at -35.2 degrees.",
+    )
+  })
+}
+
+test "the lightest load and the heaviest both have an answer" with scenarios {
+  with_tool(() => {
+    check_flight(
+      "-t 12 -c 0 --chord 1000 -a 0 --speed 100",
+      "--weight 1 --span 100000",
+      "1 g on a span of 100000 mm takes a lift coefficient of 0.000.",
+      "that at 0.0 degrees.",
+    )
+    check_flight(
+      "-t 12 -c 0 --chord 1 -a 0 --speed 1e-200",
+      "--weight 100000 --span 1",
+      "100000 g on a span of 1 mm takes a lift coefficient of Infinity.",
+      "less than that even at 10 degrees.",
+    )
+  })
+}
+
+// These are a real glider's, so that most of them have an angle.
+type ModelGrams = Int where 1 <= it <= 3_000
+type ModelSpan = Int where 500 <= it <= 4_000
+type ModelChord = Int where 80 <= it <= 400
+type ModelSpeed = F64 where 4.0 <= it <= 30.0
+
+test "the printed angle carries the glider, to a tenth of a degree" (
+  thickness: Permille,
+  camber: SignedPermille,
+  grams: ModelGrams,
+  span: ModelSpan,
+  root: ModelChord,
+  tip: ModelChord,
+  speed: ModelSpeed,
+) with scenarios {
+  set_time_limit(120s)  // Each input is searched for twice.
+  with_tool(() => {
+    percents = (F64(thickness) / 10.0, F64(camber) / 10.0)
+    found =
+      search.nearest(Shape { thickness: percents.0 / 100.0, camber: percents.1 / 100.0 }).section
+    area = F64(root + tip) / 2000.0 * F64(span) / 1000.0
+    needed = F64(grams) / 1000.0 * 9.81 / (0.5 * 1.225 * speed * speed * area)
+
+    output = run_command(
+      "-t {percents.0} -c {percents.1} --chord {root} --tip-chord {tip} --ribs 2 --speed {speed} "
+        + "-a 0 --weight {grams} --span {span}"
+    ).stdout
+    (_, some(rest)) = output.cut_text("takes a lift coefficient of ") else panic("there's no line")
+    [coefficient, verdict, ..] = rest.lines() else panic("there are two lines")
+    expect number(coefficient.trim_suffix(".")).is_near(needed, 0.0005 + 1e-9)
+    check_verdict(verdict, found, needed)
+  })
+}
+
+fn check_verdict(verdict: Str, found: Section, needed: F64) {
+  if verdict.strip_prefix("The section gives that at ") is some(rest) {
+    angle = number(rest.trim_suffix(" degrees."))
+    expect textbook_lift(found, angle - 0.050001) < needed < textbook_lift(found, angle + 0.050001)
+    expect needed <= textbook_lift(found, 10.0)
+  } else if verdict == "The section gives less than that even at 10 degrees." {
+    expect textbook_lift(found, 10.0) < needed
+  } else {
+    expect verdict == "The angle is withheld, as pressure and circulation disagree."
+
+    // The textbook's lift is a sine wave, which two of its values settle.
+    level = textbook_lift(found, 0.0)
+    upright = textbook_lift(found, 90.0)
+    angle = if needed > textbook_lift(found, 10.0) {
+      10.0
+    } else {
+      ((needed / level.hypot(upright)).asin() - level.atan2(upright)).to_degrees()
+    }
+
+    expect Wing.of(found).lift_at(angle).coefficient() is none
+  }
+}

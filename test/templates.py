@@ -4,6 +4,7 @@
 It shares no code with the program: it follows the PDF's own index and transformations, joins the
 sheets by their crosses, and works out the lift from the line that would be cut.
 """
+import filecmp
 import math
 import os
 import re
@@ -95,6 +96,19 @@ def check_lift(thickness, camber, degrees):
     assert abs(reported - expected) < 0.01, (reported, expected)
 
 
+def check_angle(thickness, camber, grams):
+    """The line that would be cut carries the glider at the angle given, and is the same without it."""
+    wing = f"-t {thickness} -c {camber} --chord 2000 --speed 5"
+    run(f"{wing} -o without.pdf")
+    report = run(f"{wing} --weight {grams} --span 8000")
+    assert filecmp.cmp("rib.pdf", "without.pdf", shallow=False)
+
+    degrees = float(re.search(r"^The section gives that at (\S+) degrees\.$", report, re.MULTILINE)[1])
+    needed = grams / 1000 * 9.81 / (0.5 * 1.225 * 5**2 * 2 * 8)
+    outline = joined_outline("rib.pdf", "a4")
+    assert panel_lift(outline, degrees - 0.1) < needed < panel_lift(outline, degrees + 0.1), degrees
+
+
 check_size(12, 4, 180, "a4")
 check_size(8, 2.5, 180.975, "letter")
 check_size(6, -3, 235.001, "a4")
@@ -105,6 +119,9 @@ check_size(99, 0, 10000, "a4")  # This is about the largest, at over 3,000 sheet
 check_lift(12, 4, 0)
 check_lift(12, 0, 6)
 check_lift(20, -8, 10)
+
+check_angle(12, 4, 9000)
+check_angle(10, -2, 20000)
 
 run("-t 40 -c 60 --chord 100 -o impossible.pdf", exit_code=1)
 assert not os.path.exists("impossible.pdf")
