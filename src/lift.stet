@@ -109,23 +109,76 @@ pub type Attack = at(Degrees) | past_stall | withheld
 pub fn Wing.angle_for(self, needed: F64) -> Attack {
   require needed > 0.0
 
-  most = @lift_at(stall_angle)
-  if needed <= most.from_circulation {
-    found = @first_to_reach(needed, most)
-    return if found.coefficient() is none { :withheld } else { :at(found.angle) }
+  // Every figure that goes into the answer is this wing's.
+  claim before Wing.lift_at(wing, _) { identical(wing, self) }
+
+  claim if result is :at(angle) {
+    angle <= 10.0
+      and any Wing.lift_at(_, _) returned found {
+        identical(found.angle, angle)
+          and just_reaches(found, needed)
+          and found.coefficient() is not none
+      }
   }
 
-  // Two figures that differ may still agree that the lift is too little.
-  if most.coefficient() is none and not (most.from_pressure < needed) { return :withheld }
-  :past_stall
+  claim if result is :past_stall {
+    any Wing.lift_at(_, _) returned most {
+      most.angle == 10.0
+        and most.from_circulation < needed
+        and (most.coefficient() is not none or most.from_pressure < needed)
+    }
+  }
+
+  // The figures disagree at the very angle that would have been given, or about the stall.
+  claim if result is :withheld {
+    any Wing.lift_at(_, _) returned found {
+      found.coefficient() is none
+        and found.angle <= 10.0
+        and (just_reaches(found, needed)
+          or (found.angle == 10.0
+            and found.from_circulation < needed
+            and not (found.from_pressure < needed)))
+    }
+  }
+
+  most = @lift_at(stall_angle)
+  if most.from_circulation < needed {
+    // Two figures that differ may still agree that the lift is too little.
+    is_sure = most.coefficient() is not none or most.from_pressure < needed
+    return if is_sure { :past_stall } else { :withheld }
+  }
+
+  found = @first_to_reach(needed, most)
+  if found.coefficient() is none { :withheld } else { :at(found.angle) }
+}
+
+// The lift isn't too little, and one within a millionth of a degree below it is.
+spec fn just_reaches(found: Lift, needed: F64) -> Bool {
+  not (found.from_circulation < needed)
+    and any Wing.lift_at(_, _) returned below {
+      below.from_circulation < needed and (found.angle - below.angle).abs() <= 0.000001
+    }
 }
 
 // Bisects on the figure from circulation, which holds however sharp the nose is. From the angle of
 // no lift it rises all the way to the stall, so it passes what's needed just once.
 fn Wing.first_to_reach(self, needed: F64, enough: Lift) -> Lift {
+  require not (enough.from_circulation < needed)
+
+  claim before Wing.lift_at(wing, _) { identical(wing, self) }
+  claim result.angle <= enough.angle and just_reaches(result, needed)
+  claim identical(result, enough)
+    or any Wing.lift_at(_, _) returned found { identical(found, result) }
+
   var low = @lift_at(-90.0), high = enough
   if not (low.from_circulation < needed) { panic("no section lifts with its nose straight down") }
   while high.angle - low.angle > angle_precision {
+    invariant low.angle <= high.angle <= enough.angle
+    invariant low.from_circulation < needed and not (high.from_circulation < needed)
+    invariant any Wing.lift_at(_, _) returned found { identical(found, low) }
+    invariant identical(high, enough)
+      or any Wing.lift_at(_, _) returned found { identical(found, high) }
+
     middle = @lift_at((low.angle + high.angle) / 2.0)
     if middle.from_circulation < needed { low = middle } else { high = middle }
   }

@@ -119,6 +119,33 @@ fn analyze(options: Options) -> Report {
     every Wing.of(section) returned _ { identical(section, result.fit.section) }
   }
 
+  // A glider gets the angle that was found for its own weight and span, on that same wing.
+  claim if succeeds {
+    if result.flight is some(flight) {
+      options.weight == flight.glider.weight
+        and options.span == flight.glider.span
+        and any Wing.angle_for(_, needed) returned attack {
+          identical(needed, result.coefficient_for(flight.glider))
+            and identical(attack, flight.attack)
+        }
+    } else {
+      options.weight is none and options.span is none
+    }
+  }
+
+  claim before Wing.angle_for(wing, _) {
+    any Wing.of(_) returned made { identical(made, wing) }
+  }
+
+  // Nothing but thickness and camber has a say in which section it is.
+  claim if succeeds {
+    search.nearest.calls.size == 1 and any search.nearest(wanted) returned fit {
+      identical(fit, result.fit)
+        and identical(wanted.thickness, options.thickness / 100.0)
+        and identical(wanted.camber, options.camber / 100.0)
+    }
+  }
+
   fit = search.nearest(Shape {
     thickness: options.thickness / 100.0,
     camber: options.camber / 100.0,
@@ -197,6 +224,15 @@ fn run(options: Options) -> u8 {
   }
 
   claim before template.draw(fit, _, _, _) { Section.confirm_round_trip(fit.section) returned _ }
+
+  // With the claims around it, this settles all that `draw` is given, without weight or span.
+  claim before template.draw(_, _, has_labels, _) {
+    has_labels
+      == (options.ribs is not none
+        or options.leading_edge is not none
+        or options.trailing_edge is not none
+        or options.spars.size > 0)
+  }
 
   // The file that's saved is the one that was drawn, of the section in the report, on the paper
   // that was chosen.

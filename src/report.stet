@@ -35,12 +35,15 @@ const caution = """
   """
 
 pub fn Report.has_all_lift(self) -> Bool {
+  claim if @flight is some(flight) and flight.attack is :withheld { not result }
+
   @lifts.all(each_lift => each_lift.coefficient() is not none)
     and @flight?.attack is not some(:withheld)
 }
 
 pub fn Report.text(self) -> Text {
   claim result.contains(@lift_table())
+  claim if @flight is some(flight) { result.contains(@about_flight(flight)) }
   claim result.contains("ideal flow, which leaves out drag and stall")
   claim result.starts_with(
     if @fit.is_close() { "Wing section" } else { "No circle gives a close enough shape." }
@@ -100,6 +103,7 @@ fn Report.size_cells(self, name: Str, wanted: F64, found: F64) -> List<Text> {
 
 fn Report.about_lift(self) -> Text {
   claim result.contains(@lift_table())
+  claim if @flight is some(flight) { result.contains(@about_flight(flight)) }
 
   basis = if @tip_chord == @chord {
     ""
@@ -160,6 +164,13 @@ fn Report.lift_cells(self, shown: Lift) -> List<Text> {
 }
 
 fn Report.about_flight(self, flight: Flight) -> Text {
+  claim result.contains("lift coefficient of {fixed(@coefficient_for(flight.glider), 3)}.")
+  claim match flight.attack {
+    :at(angle) => result.ends_with("gives that at {fixed(angle, 1)} degrees.\n")
+    :past_stall => result.contains("gives less than that even at")
+    :withheld => result.ends_with("withheld, as pressure and circulation disagree.\n")
+  }
+
   Glider { weight, span } = flight.glider
   needed = fixed(@coefficient_for(flight.glider), 3)
   verdict = match flight.attack {
