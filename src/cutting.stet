@@ -199,6 +199,7 @@ fn fit_notches(whole: Rib, wood: Wood) -> List<Notch> {
   prove every j in 0..notches.size {
     every i in 0..j { are_apart(notches[i], notches[j]) }
   } by {
+    // Rounding can't close a gap of 1 mm.
     rounding_keeps_apart(whole, wood.spars[i], wood.spars[j], notches[i], notches[j])
   }
 
