@@ -2,7 +2,8 @@
 
 Give it a thickness, a camber and a chord. It finds the circle that the Joukowski mapping turns into
 that wing section, prints a table of ideal lift, and saves a full-size rib template as a PDF.
-It can also draw a wing's whole set of ribs, cut for spars and edge strips.
+It can also draw a wing's whole set of ribs, cut for spars and edge strips, and find the angle that
+carries your glider.
 
 ## Running it
 It needs Linux, the GNU C library (for `cexp` and `csqrt`) and a C compiler. Build it with
@@ -18,6 +19,23 @@ rib.pdf unless you name another file. `--help` lists the options.
 several sheets, which overlap so that their crosses meet.
 
 The lift is for ideal flow, which leaves out drag and stall, so a real wing does worse.
+
+### The angle that carries your glider
+
+    out/wing -t 12 -c 4 --chord 180 --weight 500 --span 1200
+
+`--weight` is the whole glider's, in grams, and `--span` the whole wing's, in millimeters. Each is from
+1 to 100,000, with at most three decimals, and needs the other. They add two lines below the table of
+lift, for the same speed, air and chord:
+
+    Carrying 500 g on a span of 1200 mm takes a lift coefficient of 0.371.
+    The section gives that at -1.5 degrees.
+
+If it would take more than 10 degrees, where you'd expect a stall, the second line is "The section
+gives less than that even at 10 degrees." That isn't an error. On the thinnest sections, pressure and
+circulation may disagree at your angle. It's then withheld, as a row of the table would be.
+
+Weight and span work with all the other options, and never change the template.
 
 ### Sets of ribs, spars and edge strips
 
@@ -42,7 +60,7 @@ its ends or around a notch, nothing is saved. NOTES.md says how that's measured.
 | 1 | No circle is close enough. The report is for the nearest, which `--accept-nearest` will draw. |
 | 2 | There's a mistake on the command line, or one of the files from out/ is missing. |
 | 3 | The report or the template couldn't be written. |
-| 4 | The template is saved, but some lift is withheld, as pressure and circulation disagree. |
+| 4 | The template is saved, but some lift or the glider's angle is withheld, as pressure and circulation disagree. |
 | 5 | A point didn't map back to the circle, so nothing is reported or saved. No input is known to do this. |
 | 6 | A rib would lack 1 mm of wood, so nothing is saved. The message says which rib, and where. |
 
@@ -77,6 +95,14 @@ its ends or around a notch, nothing is saved. NOTES.md says how that's measured.
   pressure figure for its own angle if that's within 0.0005 of the circulation figure, and says
   "withheld" if not. The formulas for those two figures and for newtons, and rounding numbers and
   lining them up, are only tested.
+- **Your glider's angle.** An angle that's given is at most 10 degrees. Before it's rounded, it's within
+  a millionth of a degree of where the reported section's lift from circulation reaches the coefficient
+  that's given, and pressure agrees with circulation there. You're only told that the section gives
+  less at 10 degrees if circulation says so, and pressure either says so too or is within 0.0005 of it.
+  The angle is only withheld if the two disagree at that angle, or on whether 10 degrees is enough, and
+  then the exit code isn't 0. Working out the coefficient from weight and span, the formulas for lift,
+  the rounding, and that no other angle below 10 degrees gives that lift are only tested.
+- **Weight and span** have no say in the section, ribs, labels or paper that a template is drawn from.
 - **The warning.** Every report says that ideal flow leaves out drag and stall.
 
 **Checked on every run:** each sampled point of the outline and of the pressure sum maps back to
@@ -89,7 +115,8 @@ formulas, the complex arithmetic, and that the starting points lie on the circle
   can give, and otherwise offers a near one. That may not be the very nearest. NOTES.md says which
   circles don't count.
 - The lift matches textbook formulas, in the printed table too, and a separate panel method that's
-  run on the template's outline.
+  run on the template's outline. So does a glider's angle, and its template is the same, byte for
+  byte, as without weight and span.
 - Ribs are at most 12 mm apart, as many share a sheet as fit, and one that fits on a sheet isn't
   split. Their labels are clear of the lines to cut, and the ends that come off are dashed.
 - The table of ribs, and that a tapered wing's newtons are for its mean chord.
