@@ -182,7 +182,10 @@ fn fit_notches(whole: Rib, wood: Wood) -> List<Notch> {
 
   var notches = List<Notch>()
   for at, spar in wood.spars {
+    // Each spar so far has a notch,
     invariant notches.size == at
+
+    // and it's that spar's own.
     invariant every i in 0..at { is_notch_for(notches[i], whole, wood.spars[i]) }
     invariant every notch in notches {
       notch.front.x - front >= 1_000
