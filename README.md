@@ -65,43 +65,48 @@ its ends or around a notch, nothing is saved. NOTES.md says how that's measured.
 | 6 | A rib would lack 1 mm of wood, so nothing is saved. The message says which rib, and where. |
 
 ## How sure you can be
-**Proved,** each as far as it says
+The proofs cover what happens between reading your options and writing out the results. These jobs,
+which the rules below rely on, are **only tested:**
+- reading the command line, such as which of a spar's numbers is its width
+- measuring a section's thickness and camber, which is done on the outline as it's drawn
+- the formulas for lift, for newtons and for the coefficient that a glider needs
+- rounding the report's numbers and lining them up
+- writing the sheets as a PDF at full scale, with its rulers, its marks for joining and its file name
+
+**Proved**
 - **Size.** A template has one line to cut for each rib, in order. Their chords step evenly from
   `--chord` to `--tip-chord`, rounded to 0.001 mm, halves up. With no strips or spars, the line is the
-  section's outline: it's exactly its chord long, and each point is within a micrometer of the
-  section's at that scale.
-- **Cuts.** With strips or spars, the line is closed, and stops short of the nose and tail by exactly
-  the strips' sizes. It has the four corners of each notch, which is exactly as wide as its spar, and
-  has its place and depth to within a micrometer, never shallower. It has every point of the outline
-  that isn't cut away, and no others but the notches' corners and points on a surface at a cut end.
-  That those points are joined in the right order, with the ends square, is only tested.
-- **Wood.** Every rib that's drawn keeps 1 mm: between its ends, between each notch and either end,
-  from a notch's floor to the opposite surface, and between any two notches, along the chord or from a
-  top one's floor down to a bottom one's. Ribs are only refused for wood if one of them really lacks
-  it, and then nothing is saved and the exit code is 6. That the message names the first such rib is
-  only tested.
+  section's outline: it's exactly its chord long, and each point is within 0.001 mm of its place.
+- **Cuts.** The line is closed, and stops short of the nose and tail by exactly the strips' sizes. Each
+  notch is exactly as wide as its spar. Its place and depth are right to 0.001 mm, and it's never too
+  shallow. No other point of the outline is lost, and no stray one is added. That the points are joined
+  in the right order, with the ends square, is only tested.
+- **Wood.** Every rib that's drawn keeps 1 mm between its ends, between a notch and either end, from a
+  notch's floor to the opposite surface, and between any two notches. That's measured along the chord
+  or straight up and down, so there can be less on the slant, and the rib itself can be thinner.
+  Ribs are only refused for wood if one of them lacks that 1 mm. Then nothing is saved, and the exit
+  code is 6. That the message names the first such rib is only tested.
 - **Sheets.** Every part of each line to cut is on a sheet of the paper that you chose, at least 10 mm
-  from the edges, and at least 5 mm above the next rib there. The file that's saved is the PDF made
-  from those sheets. Writing them as PDF, with its scale, is only tested, as are the file's name, the
-  rulers and the marks for joining sheets.
-- **Shape.** A template is saved if the section's measured thickness and camber are within 0.02% of
-  the chord of yours, or if you pass `--accept-nearest`, and never otherwise. Only exit codes 3, 5
-  and 6, or a crash, can get in the way. The measuring is only tested.
+  from the edges, and at least 5 mm above the next rib there. The file that's saved is made from those
+  sheets.
+- **Shape.** A template is saved if the section's thickness and camber are each within 0.02% of the
+  chord of what you asked for, or if you pass `--accept-nearest`, and never otherwise. Only exit codes
+  3, 5 and 6, or a crash, can keep it from being saved.
 - **A shape that wasn't found.** The report begins "No circle gives a close enough shape" exactly
-  when the section misses by more than that, and it gives that section's thickness and camber.
-  The exit code is then 1, unless you accept it, in which case every sheet says that it's not the
-  shape asked for. That the search didn't overlook a better circle is only tested.
-- **Lift.** The printed table has a row for each angle that you gave, in order. A row shows the
-  pressure figure for its own angle if that's within 0.0005 of the circulation figure, and says
-  "withheld" if not. The formulas for those two figures and for newtons, and rounding numbers and
-  lining them up, are only tested.
-- **Your glider's angle.** An angle that's given is at most 10 degrees. Before it's rounded, it's within
-  a millionth of a degree of where the reported section's lift from circulation reaches the coefficient
-  that's given, and pressure agrees with circulation there. You're only told that the section gives
-  less at 10 degrees if circulation says so, and pressure either says so too or is within 0.0005 of it.
-  The angle is only withheld if the two disagree at that angle, or on whether 10 degrees is enough, and
-  then the exit code isn't 0. Working out the coefficient from weight and span, the formulas for lift,
-  the rounding, and that no other angle below 10 degrees gives that lift are only tested.
+  when the section that was found misses by more than that, and it gives that section's thickness and
+  camber. The exit code is then 1, unless you accept it. If you do, every sheet's top margin says that
+  it's not the shape asked for. That the search didn't overlook a better circle is only tested.
+- **Lift.** The table has a row for each angle that you gave, in order. Each lift coefficient is worked
+  out twice, from pressure and from circulation. If the two agree to within 0.0005, the row shows the
+  one from pressure. If not, it says "withheld".
+- **Your glider's angle.** You get one of three answers.
+  - An angle is at most 10 degrees. Before it's rounded, it's within a millionth of a degree of where
+    the section's lift from circulation reaches your coefficient, and pressure agrees there. That no
+    other angle below 10 degrees gives the same lift is only tested.
+  - "Less than that even at 10 degrees" is only said if circulation gives too little there, and
+    pressure either agrees with it or gives too little as well.
+  - "Withheld" is only said if the two disagree at your angle, or on whether 10 degrees is enough. The
+    exit code then isn't 0.
 - **Weight and span** have no say in the section, ribs, labels or paper that a template is drawn from.
 - **The warning.** Every report says that ideal flow leaves out drag and stall.
 
@@ -110,10 +115,10 @@ within 0.000001 of where it started on the circle. It's proved that those are th
 are drawn and added up, and that no report or template comes out unless they all pass. The mapping's
 formulas, the complex arithmetic, and that the starting points lie on the circle are only tested.
 
-**Only tested**
+**Also only tested**
 - The search finds a close enough shape if any circle gives one, even at the edge of what circles
   can give, and otherwise offers a near one. That may not be the very nearest. NOTES.md says which
-  circles don't count.
+  circles don't count. It's known to miss a few shapes that are about 99.6% thick (see REVIEWS.md).
 - The lift matches textbook formulas, in the printed table too, and a separate panel method that's
   run on the template's outline. So does a glider's angle, and its template is the same, byte for
   byte, as without weight and span.
