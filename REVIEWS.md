@@ -48,3 +48,49 @@ Each of these is allowed by NOTES.md, but could hurt a user.
 - **Odd numbers and files:** each limit of weight, exponents, signs, repeated options, links, folders,
   a pipe, odd names, a full or closed standard output, and 20 runs saving one file at once.
 - **Not tried:** a PDF viewer or a printer, as there was none.
+
+## 2027-01-06, a second review, of commit e0078ad
+
+This looked where the first didn't. It found one more bug, also slight: it's in thin plates that are
+bent almost to a half circle. The code is unchanged, so the bug and the questions above still stand.
+
+### Bug: a cut tail has a negative height, and its line to cut crosses itself
+- **Input:** `wing -t 0.1 -c 49.5 --chord 10000 --trailing-edge 3`. Also
+  `-t 0.3 -c 49.8 --chord 1000 --trailing-edge 0.1` and `-t 0 -c 40 --chord 10000 --trailing-edge 70`.
+- **Right answer:** a Tail of 0.0 or more. NOTES.md says that it's the height of the cut end, and a
+  section's two surfaces never cross.
+- **What it did:** the table of ribs gave a Tail of -0.3, and -0.1 for the other two. The templates were
+  saved, with exit code 4 for the lift alone. In the first, the top ends 0.257 mm below the underside.
+- It was only seen up to 0.3% thick, with 40% of camber or more and chords from 1,000 mm. The worst was
+  -0.4. With up to 15% of camber, the surfaces crossed by less than 0.001 mm on a 1,000 mm chord.
+
+### For the owner to decide
+7. **A label can be nearer to the next rib than to its own.** It's under its own nose, as NOTES.md says.
+   But with `-t 12 -c -4 --chord 200 --tip-chord 180 --ribs 5`, "Rib 1: 200 mm chord" is about 5 mm from
+   rib 1 and 2 mm from rib 2, so it reads as rib 2's heading. With no camber it's about midway. Ribs
+   that differ by a few millimeters could be misnumbered. Positive camber was fine where it was tried.
+8. **A limit on file size makes it crash.** Under `ulimit -f 512`, `-t 12 -c 4 --chord 180` panics with
+   "cexp failed" and exit code 101, though its template would fit. 1024 is enough. Nothing is saved, but
+   README.md has no such exit code. Few users have such a limit, so it isn't counted as a bug.
+
+### What was tried
+Most of this used the released program, built as README.md says.
+- **Its own answers, put back in.** Of 1,200 random shapes, each was drawn or refused alike with its
+  camber reversed. 633 were refused, and the nearest that was offered was always drawn when asked for.
+  For 600 gliders, half of them tapered, the table's newtons at 0.05 degrees either side of the angle
+  lay either side of the weight, or fell short at 10 degrees where the report said so.
+- **The printed circle.** For 200 sections, the center in the report was mapped by a separate model.
+  The template's line was within 0.012 mm of that curve, on a 1,000 mm chord.
+- **The order of the line to cut,** which isn't proved. On about 2,000 random ribs, most with strips or
+  spars, the table's Nose and Tail matched the drawn ends. The crossings that were followed up were all
+  in the thin tail, as above.
+- **Joining sheets by their crosses.** In 250 sets on both papers, all 2,760 seams lined up, the report
+  counted the sheets rightly, and no rib that fits on a sheet was split.
+- **Stopping it.** 240 runs that save 8 MB were ended by four kinds of signal at random moments. Each
+  left the old template or the new one, whole. Some left a hidden file, but those didn't pile up. A run
+  that was paused for 70 s finished normally.
+- **Its surroundings:** run through a link, moved, renamed, and without its other files; an empty
+  environment, closed standard input and error, few open files, a deleted folder, and a shell loop.
+- **About 40 odd command lines,** such as `-o -`, `--accept-nearest=false` and `--weight 1,200`. None
+  was misread. Extra zeros, as in `--weight 500.0000`, are accepted.
+- **Not tried:** a PDF viewer or a printer, as there's still none.
