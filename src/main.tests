@@ -832,3 +832,25 @@ fn check_verdict(verdict: Str, found: Section, needed: F64) {
     expect Wing.of(found).lift_at(angle).coefficient() is none
   }
 }
+
+test "a speed that no glider flies at is refused, with or without a weight" with scenarios {
+  speed = each("1e-200", "0.099", "-1", "100.001")
+  load = each("", " --weight 500 --span 1200")
+  with_tool(() => {
+    expect run_command("-t 12 -c 4 --chord 180 --speed {speed}{load}") == CommandResult {
+      exit_code: 2,
+      stderr: "wing: --speed: has to be from 0.1 to 100 meters per second (see --help)\n",
+    }
+  })
+}
+
+test "the slowest speed is allowed" with scenarios {
+  with_tool(
+    () => check_flight(
+      "-t 12 -c 4 --chord 180 -a 0 --speed 0.1",
+      "--weight 500 --span 1200",
+      "500 g on a span of 1200 mm takes a lift coefficient of 3707.483.",
+      "less than that even at 10 degrees.",
+    )
+  )
+}
