@@ -33,7 +33,7 @@
 - Nor does a circle whose center is less than 0.00001 left of the origin, as rounding could mix up
   its two surfaces. That only rules out the thinnest plates with over 49.8% of camber.
 - The chord is from 1 to 10,000 mm, to at most three decimals. Thickness is from 0 to 100%, camber
-  from -100 to 100%, an angle from -90 to 90 degrees, and the speed above 0 and up to 100 m/s.
+  from -100 to 100%, an angle from -90 to 90 degrees, and the speed from 0.1 to 100 m/s.
 - A set has 2 to 50 ribs, with chords from 1 to 1,000 mm. They step evenly from `--chord` to
   `--tip-chord`, each rounded to 0.001 mm, halves up.
 - An edge strip, and a spar's width and depth, are above 0 and up to 100 mm. A spar's center is from
@@ -50,7 +50,7 @@
 - A glider's weight in grams and its span in millimeters are each from 1 to 100,000, to at most three
   decimals. On their own they bring no table of ribs and no labels.
 - A kilogram weighs 9.81 newtons. A glider takes the coefficient at which the table's newtons per
-  meter, times the span, equal its weight. Below about 1e-150 m/s, that can read "Infinity".
+  meter, times the span, equal its weight.
 - A glider's angle is found before it or the coefficient is rounded, and doesn't depend on the table's
   angles. So 10.01 degrees is past the limit of 10. There's no such limit on a negative angle.
 - Ribs lie in order, with their noses in line, 6 mm from the lowest point of one to the highest of the

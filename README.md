@@ -13,7 +13,7 @@ It needs Linux, the GNU C library (for `cexp` and `csqrt`) and a C compiler. Bui
     out/wing -t 9 -c 2.5 --chord 304.8 --paper letter -o root.pdf --speed 7 -a 0 -a 3
 
 Thickness and camber are percentages of the chord, which is in millimeters. The template goes in
-rib.pdf unless you name another file. `--help` lists the options.
+rib.pdf unless you name another file. `--speed` is from 0.1 to 100 m/s. `--help` lists the options.
 
 **Print at actual size (100%), and measure both 100 mm rulers before you cut.** A long rib takes
 several sheets, which overlap so that their crosses meet.

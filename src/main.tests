@@ -179,10 +179,7 @@ test "a number that's out of range is refused" with scenarios {
     ("-t 12 -c 4 --chord 0.18", "--chord: has to be from 1 to 10000 millimeters"),
     ("-t 12 -c 4 --chord 180.0001", "--chord has to be a number with at most 3 decimal places"),
     ("-t 12 -c 4 --chord 180 -a 91", "--angle: has to be from -90 to 90 degrees"),
-    (
-      "-t 12 -c 4 --chord 180 --speed 0",
-      "--speed: has to be above 0 and at most 100 meters per second",
-    ),
+    ("-t 12 -c 4 --chord 180 --speed 0", "--speed: has to be from 0.1 to 100 meters per second"),
     ("-t 12 -c 4", "--chord is needed"),
     ("-t 12 -c 4 --chord 180 --tip-chord 120", "--tip-chord needs --ribs"),
     ("-t 12 -c 4 --chord 180 --ribs 1", "--ribs: has to be from 2 to 50"),
@@ -768,9 +765,9 @@ test "the lightest load and the heaviest both have an answer" with scenarios {
       "that at 0.0 degrees.",
     )
     check_flight(
-      "-t 12 -c 0 --chord 1 -a 0 --speed 1e-200",
+      "-t 12 -c 0 --chord 1 -a 0 --speed 0.1",
       "--weight 100000 --span 1",
-      "100000 g on a span of 1 mm takes a lift coefficient of Infinity.",
+      "100000 g on a span of 1 mm takes a lift coefficient of 160163265306.122.",
       "less than that even at 10 degrees.",
     )
   })

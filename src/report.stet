@@ -10,8 +10,9 @@ import ./rib { Chord }
 import ./rib_set
 import ./search { Fit }
 
-// In meters per second. Much faster than this, air is squeezed enough for the theory to be wrong.
-pub type Speed = F64 where 0.0 < it <= 100.0, "has to be above 0 and at most 100 meters per second"
+// In meters per second. No glider flies slower than this. Much faster, and air is squeezed enough
+// for the theory to be wrong.
+pub type Speed = F64 where 0.1 <= it <= 100.0, "has to be from 0.1 to 100 meters per second"
 
 // The chord is the first rib's, and the tip chord the last's.
 pub data Report {
