@@ -851,3 +851,22 @@ test "the slowest speed is allowed" with scenarios {
     )
   )
 }
+
+// 401 g takes -9.97 degrees, and 391 g takes -10.03.
+test "there's no angle below -10 degrees, and that's judged before rounding" with scenarios {
+  too_much = "more than that even at -10 degrees."
+  (wing, weight, span, coefficient, verdict) = each(
+    ("-c 15 --chord 180", 500, 1200, "0.371", too_much),
+    ("-c 11 --chord 180", 401, 1200, "0.297", "that at -10.0 degrees."),
+    ("-c 11 --chord 180", 391, 1200, "0.290", too_much),
+    ("-c 14 --chord 225 --tip-chord 135 --ribs 3", 400, 1800, "0.198", too_much),
+  )
+  with_tool(() => {
+    check_flight(
+      "-t 12 {wing} -a 0",
+      "--weight {weight} --span {span}",
+      "{weight} g on a span of {span} mm takes a lift coefficient of {coefficient}.",
+      verdict,
+    )
+  })
+}
