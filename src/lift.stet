@@ -112,13 +112,15 @@ pub fn Wing.angle_for(self, needed: F64) -> Attack {
   // Every figure that goes into the answer is this wing's.
   claim before Wing.lift_at(wing, _) { identical(wing, self) }
 
+  // Nobody is given an angle at which a real wing would stall, nose up or nose down.
+  claim if result is :at(angle) { -10.0 <= angle <= 10.0 }
+
   claim if result is :at(angle) {
-    angle <= 10.0
-      and any Wing.lift_at(_, _) returned found {
-        identical(found.angle, angle)
-          and just_reaches(found, needed)
-          and found.coefficient() is not none
-      }
+    any Wing.lift_at(_, _) returned found {
+      identical(found.angle, angle)
+        and just_reaches(found, needed)
+        and found.coefficient() is not none
+    }
   }
 
   claim if result is :past_stall {
