@@ -1,10 +1,7 @@
 # Notes
 
 ## Open questions about the spec
-- **Should a glider's angle be given where pressure and circulation disagree?** Taken as no, by rule 4,
-  since "The section gives that at 2.3 degrees" is a lift figure. The second line is then "The angle
-  is withheld, as pressure and circulation disagree.", and the exit code is 4, as for a withheld row.
-  "Less than that even at 10 degrees" gives no figure, so it's still said if both are too little.
+None.
 
 ## Rules that must always hold
 1. Every rib prints at its own chord, and every notch and cut at the size I gave, with none of it off
@@ -21,6 +18,7 @@
 9. The angle that I'm given is the one, to a tenth of a degree, at which the section in the report
    carries my glider in ideal flow.
 10. Weight and span never change the template.
+11. Any angle that I'm given for my glider is from -10 to 10 degrees.
 
 ## Other rules
 - The chord runs from the trailing edge to the point farthest from it. Thickness, camber and the
@@ -52,7 +50,11 @@
 - A kilogram weighs 9.81 newtons. A glider takes the coefficient at which the table's newtons per
   meter, times the span, equal its weight.
 - A glider's angle is found before it or the coefficient is rounded, and doesn't depend on the table's
-  angles. So 10.01 degrees is past the limit of 10. There's no such limit on a negative angle.
+  angles. So 10.01 and -10.03 degrees are past the limits, and -9.97 is given as -10.0.
+- Where pressure and circulation disagree at a glider's angle, the second line is "The angle is
+  withheld, as pressure and circulation disagree.", and the exit code is 4. If they disagree at a limit,
+  "less than that" or "more than that" is still said if it's true of both. The angle is withheld if
+  only one gives too much at -10 degrees, or only circulation gives too little at 10.
 - Ribs lie in order, with their noses in line, 6 mm from the lowest point of one to the highest of the
   next, dashed ends included. As many share a sheet, or joined sheets, as fit. One that's up to 235 mm
   long and 145 mm tall is always whole on one sheet.

@@ -32,8 +32,9 @@ lift, for the same speed, air and chord:
     The section gives that at -1.5 degrees.
 
 If it would take more than 10 degrees, where you'd expect a stall, the second line is "The section
-gives less than that even at 10 degrees." That isn't an error. On the thinnest sections, pressure and
-circulation may disagree at your angle. It's then withheld, as a row of the table would be.
+gives less than that even at 10 degrees." Below -10 degrees, where it would stall nose down, it's "The
+section gives more than that even at -10 degrees." Neither is an error. On the thinnest sections,
+pressure and circulation may disagree at your angle. It's then withheld, as a row of the table would be.
 
 Weight and span work with all the other options, and never change the template.
 
@@ -99,14 +100,16 @@ which the rules below rely on, are **only tested:**
 - **Lift.** The table has a row for each angle that you gave, in order. Each lift coefficient is worked
   out twice, from pressure and from circulation. If the two agree to within 0.0005, the row shows the
   one from pressure. If not, it says "withheld".
-- **Your glider's angle.** You get one of three answers.
-  - An angle is at most 10 degrees. Before it's rounded, it's within a millionth of a degree of where
-    the section's lift from circulation reaches your coefficient, and pressure agrees there. That no
-    other angle below 10 degrees gives the same lift is only tested.
+- **Your glider's angle.** You get one of four answers.
+  - An angle is from -10 to 10 degrees. Before it's rounded, it's within a millionth of a degree of
+    where the section's lift from circulation reaches your coefficient, and pressure agrees there. That
+    no other angle in that range gives the same lift is only tested.
   - "Less than that even at 10 degrees" is only said if circulation gives too little there, and
     pressure either agrees with it or gives too little as well.
-  - "Withheld" is only said if the two disagree at your angle, or on whether 10 degrees is enough. The
-    exit code then isn't 0.
+  - "More than that even at -10 degrees" is only said if circulation gives too much there, and
+    pressure either agrees with it or gives too much as well.
+  - "Withheld" is only said if the two disagree at your angle, on whether 10 degrees is enough, or on
+    whether -10 is too much. The exit code then isn't 0.
 - **Weight and span** have no say in the section, ribs, labels or paper that a template is drawn from.
 - **The warning.** Every report says that ideal flow leaves out drag and stall.
 

@@ -14,7 +14,7 @@ pub const tolerance = 0.0005
 // front.
 pub type Degrees = F64 where -90.0 <= it <= 90.0, "has to be from -90 to 90 degrees"
 
-// Past this, a real wing is expected to stall.
+// Past this, nose up or nose down, a real wing is expected to stall.
 pub const stall_angle: Degrees = 10.0
 
 // In degrees. It's far finer than the tenth that's shown, so that rounding goes the right way.
@@ -103,7 +103,7 @@ pub fn Wing.lift_at(self, angle: Degrees) -> Lift {
 }
 
 // The angle of attack at which a wing gives some lift, or why there's none to report.
-pub type Attack = at(Degrees) | past_stall | withheld
+pub type Attack = at(Degrees) | past_stall | past_negative_stall | withheld
 
 // An angle says what the lift is there, so it's withheld wherever that lift would be.
 pub fn Wing.angle_for(self, needed: F64) -> Attack {
@@ -131,15 +131,25 @@ pub fn Wing.angle_for(self, needed: F64) -> Attack {
     }
   }
 
-  // The figures disagree at the very angle that would have been given, or about the stall.
+  claim if result is :past_negative_stall {
+    any Wing.lift_at(_, _) returned least {
+      least.angle == -10.0
+        and least.from_circulation > needed
+        and (least.coefficient() is not none or least.from_pressure > needed)
+    }
+  }
+
+  // The figures disagree at the very angle that would have been given, or about a stall.
   claim if result is :withheld {
     any Wing.lift_at(_, _) returned found {
       found.coefficient() is none
-        and found.angle <= 10.0
+        and -10.0 <= found.angle <= 10.0
         and (just_reaches(found, needed)
           or (found.angle == 10.0
             and found.from_circulation < needed
-            and not (found.from_pressure < needed)))
+            and not (found.from_pressure < needed))
+          or (found.angle == -10.0
+            and (found.from_circulation > needed) != (found.from_pressure > needed)))
     }
   }
 
@@ -150,32 +160,43 @@ pub fn Wing.angle_for(self, needed: F64) -> Attack {
     return if is_sure { :past_stall } else { :withheld }
   }
 
+  least = @lift_at(-stall_angle)
+  is_too_much = least.from_circulation > needed
+  if least.coefficient() is none and is_too_much != (least.from_pressure > needed) {
+    return :withheld
+  }
+
+  if is_too_much { return :past_negative_stall }
+
   found = @first_to_reach(needed, most)
   if found.coefficient() is none { :withheld } else { :at(found.angle) }
 }
 
-// The lift isn't too little, and one within a millionth of a degree below it is.
+// The lift isn't too little. If it's too much, one within a millionth of a degree is too little.
 spec fn just_reaches(found: Lift, needed: F64) -> Bool {
   not (found.from_circulation < needed)
-    and any Wing.lift_at(_, _) returned below {
-      below.from_circulation < needed and (found.angle - below.angle).abs() <= 0.000001
+    and if found.from_circulation > needed {
+      any Wing.lift_at(_, _) returned below {
+        below.from_circulation < needed and (found.angle - below.angle).abs() <= 0.000001
+      }
     }
 }
 
-// Bisects on the figure from circulation, which holds however sharp the nose is. From the angle of
-// no lift it rises all the way to the stall, so it passes what's needed just once.
+// Bisects on the figure from circulation, which holds however sharp the nose is. It rises all the
+// way from one stall to the other, so it passes what's needed just once.
 fn Wing.first_to_reach(self, needed: F64, enough: Lift) -> Lift {
-  require not (enough.from_circulation < needed)
+  require enough.angle >= -stall_angle and not (enough.from_circulation < needed)
 
   claim before Wing.lift_at(wing, _) { identical(wing, self) }
-  claim result.angle <= enough.angle and just_reaches(result, needed)
+  claim -stall_angle <= result.angle <= enough.angle and just_reaches(result, needed)
   claim identical(result, enough)
     or any Wing.lift_at(_, _) returned found { identical(found, result) }
 
-  var low = @lift_at(-90.0), high = enough
-  if not (low.from_circulation < needed) { panic("no section lifts with its nose straight down") }
+  var low = @lift_at(-stall_angle), high = enough
+  if low.from_circulation > needed { panic("the negative stall has been ruled out") }
+  if not (low.from_circulation < needed) { return low }
   while high.angle - low.angle > angle_precision {
-    invariant low.angle <= high.angle <= enough.angle
+    invariant -stall_angle <= low.angle <= high.angle <= enough.angle
     invariant low.from_circulation < needed and not (high.from_circulation < needed)
     invariant any Wing.lift_at(_, _) returned found { identical(found, low) }
     invariant identical(high, enough)

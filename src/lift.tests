@@ -87,11 +87,17 @@ test "a symmetric section needs the textbook's angle" {
   expect angle_of(wing_at(-0.1, 0.0).angle_for(needed)).is_near(expected, 1e-8)
 }
 
-test "an angle is found again from its lift, up to the stall" (left: Left, up: Up, angle: Degrees) {
+test "an angle is found again from its lift, between the stalls" (
+  left: Left,
+  up: Up,
+  angle: Degrees,
+) {
   wing = wing_at(-left, up)
   needed = wing.lift_at(angle).from_circulation
-  if needed > 0.0 and angle <= 10.0 {
+  if needed > 0.0 and -10.0 <= angle <= 10.0 {
     expect angle_of(wing.angle_for(needed)).is_near(angle, 1e-8)
+  } else if 0.0 < needed < wing.lift_at(-10.0).from_circulation {
+    expect wing.angle_for(needed) == :past_negative_stall
   } else if needed > wing.lift_at(10.0).from_circulation and needed > 0.0 {
     expect wing.angle_for(needed) == :past_stall
   }
@@ -102,6 +108,13 @@ test "the stall is at exactly 10 degrees" {
   most = wing.lift_at(10.0).from_circulation
   expect angle_of(wing.angle_for(most)) == 10.0
   expect wing.angle_for(each(most + 1e-12, 100.0, F64.infinity())) == :past_stall
+}
+
+test "the negative stall is at exactly -10 degrees" {
+  wing = wing_at(-0.1, 0.4)
+  least = wing.lift_at(-10.0).from_circulation
+  expect angle_of(wing.angle_for(least)) == -10.0
+  expect wing.angle_for(each(least - 1e-12, 1e-9)) == :past_negative_stall
 }
 
 test "a section that bows far downward lifts nothing before the stall" {
@@ -120,4 +133,11 @@ test "where the figures differ at 10 degrees, a stall takes both to be too littl
   Lift { from_pressure, from_circulation, .. } = wing.lift_at(10.0)
   expect wing.angle_for((from_pressure + from_circulation) / 2.0) == :withheld
   expect wing.angle_for(max(from_pressure, from_circulation) + 0.001) == :past_stall
+}
+
+test "where they differ at -10 degrees, a stall takes both to be too much" {
+  wing = wing_at(-0.0001, each(0.3, 0.4, 0.5))
+  Lift { from_pressure, from_circulation, .. } = wing.lift_at(-10.0)
+  expect wing.angle_for((from_pressure + from_circulation) / 2.0) == :withheld
+  expect wing.angle_for(min(from_pressure, from_circulation) - 0.001) == :past_negative_stall
 }

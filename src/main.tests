@@ -746,12 +746,16 @@ test "the limit of 10 degrees is applied before the angle is rounded" with scena
 }
 
 test "the angle is the nearest section's if that's the one in the report" with scenarios {
+  (weight, coefficient, verdict) = each(
+    (7500, "5.561", "that at -1.8 degrees."),
+    (500, "0.371", "more than that even at -10 degrees."),
+  )
   with_tool(() => {
     check_flight(
       "-t 40 -c 60 --chord 180 -a 0 {each("", "--accept-nearest")}",
-      "--weight 500 --span 1200",
-      "500 g on a span of 1200 mm takes a lift coefficient of 0.371.",
-      "that at -35.2 degrees.",
+      "--weight {weight} --span 1200",
+      "{weight} g on a span of 1200 mm takes a lift coefficient of {coefficient}.",
+      verdict,
     )
   })
 }
@@ -811,9 +815,11 @@ fn check_verdict(verdict: Str, found: Section, needed: F64) {
   if verdict.strip_prefix("The section gives that at ") is some(rest) {
     angle = number(rest.trim_suffix(" degrees."))
     expect textbook_lift(found, angle - 0.050001) < needed < textbook_lift(found, angle + 0.050001)
-    expect needed <= textbook_lift(found, 10.0)
+    expect textbook_lift(found, -10.0) <= needed <= textbook_lift(found, 10.0)
   } else if verdict == "The section gives less than that even at 10 degrees." {
     expect textbook_lift(found, 10.0) < needed
+  } else if verdict == "The section gives more than that even at -10 degrees." {
+    expect textbook_lift(found, -10.0) > needed
   } else {
     expect verdict == "The angle is withheld, as pressure and circulation disagree."
 
@@ -822,6 +828,8 @@ fn check_verdict(verdict: Str, found: Section, needed: F64) {
     upright = textbook_lift(found, 90.0)
     angle = if needed > textbook_lift(found, 10.0) {
       10.0
+    } else if needed < textbook_lift(found, -10.0) {
+      -10.0
     } else {
       ((needed / level.hypot(upright)).asin() - level.atan2(upright)).to_degrees()
     }

@@ -169,6 +169,7 @@ fn Report.about_flight(self, flight: Flight) -> Text {
   claim match flight.attack {
     :at(angle) => result.ends_with("gives that at {fixed(angle, 1)} degrees.\n")
     :past_stall => result.contains("gives less than that even at")
+    :past_negative_stall => result.contains("gives more than that even at")
     :withheld => result.ends_with("withheld, as pressure and circulation disagree.\n")
   }
 
@@ -177,6 +178,7 @@ fn Report.about_flight(self, flight: Flight) -> Text {
   verdict = match flight.attack {
     :at(angle) => "The section gives that at {fixed(angle, 1)} degrees."
     :past_stall => "The section gives less than that even at {lift.stall_angle} degrees."
+    :past_negative_stall => "The section gives more than that even at {-lift.stall_angle} degrees."
     :withheld => "The angle is withheld, as pressure and circulation disagree."
   }
 
