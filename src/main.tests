@@ -878,3 +878,13 @@ test "there's no angle below -10 degrees, and that's judged before rounding" wit
     )
   })
 }
+
+// The circle with center (-99, 48.5) gives 99.593% and 1.469%.
+test "an all but round shape that a circle gives is drawn" with scenarios {
+  shape = each("-t 99.59 -c 1.47", "-t 99.57 -c 1.54", "-t 99.6 -c 1.45")
+  with_tool(() => {
+    outcome = run_command("{shape} --chord 200")
+    expect outcome.exit_code == 0 and outcome.stdout.starts_with("Wing section")
+    expect read_file("rib.pdf") is not none
+  })
+}
