@@ -1,3 +1,6 @@
+import math { tau }
+import ./complex
+import ./joukowski
 import ./lift { Wing }
 
 type GliderThickness = F64 where 0.0 <= it <= 0.3
@@ -123,4 +126,55 @@ test "a close enough shape is found even where the first search stalls" {
 test "a close enough shape is found all along the edge" (thickness: Thickness, bows_up: Bool) {
   set_time_limit(120s)  // A search along the edge is the slowest kind.
   check_past_the_edge(thickness, if bows_up { 0.6 } else { -0.6 })
+}
+
+// Measures the curve itself, at so many points that the way a section is sampled plays no part.
+// Returns none if it hooks back.
+fn true_shape(left: F64, bearing: F64) -> Shape? {
+  circle = Circle { center: Complex { re: -left, im: (1.0 + left) * bearing.tan() } }
+  chord = (try Section.of(circle)).chord
+  outline = circle.points_at(List.filled_by(40_001, at => tau * F64(at) / 40_000.0))
+    .map(w => (joukowski.to_wing(w) - complex.two) / chord)
+  nose = try outline.find_min_by(point => point.re)
+  top = outline[..=nose].reversed()
+  bottom = outline[nose..]
+  if not top.map(point => point.re).is_sorted() { return none }
+  if not bottom.map(point => point.re).is_sorted() { return none }
+
+  var thickness = 0.0, camber = 0.0
+  for point in top[1..top.size - 1] {
+    after = bottom.partition_point(other => other.re < point.re)
+    piece = bottom[after] - bottom[after - 1]
+    below = bottom[after].im - piece.im * (bottom[after].re - point.re) / piece.re
+    thickness = max(thickness, point.im - below)
+    camber = max(camber, (point.im + below) / 2.0)
+  }
+
+  Shape { thickness, camber }
+}
+
+// Sampling matters most where the outline is all but upright, just before it hooks back.
+fn check_true_curve_is_found(power: F64, share_of_edge: F64) {
+  left = F64(10).pow(power)
+  var edge = 0.0
+  for halvings in 0..12 {
+    step = F64(0.8).ldexp(-halvings)
+    if true_shape(left, edge + step) is not none { edge += step }
+  }
+
+  wanted = true_shape(left, edge * share_of_edge) else panic("it's short of the edge")
+  expect nearest(wanted).is_close()
+}
+
+type FatPower = F64 where 0.0 <= it <= 3.0
+type NearlyAll = F64 where 0.9 <= it <= 1.0
+
+test "the shape of a fat circle's true curve is found" (power: FatPower, share: NearlyAll) {
+  set_time_limit(120s)
+  check_true_curve_is_found(power, share)
+}
+
+test "so is that of the most curved circle of each size" {
+  set_time_limit(120s)
+  check_true_curve_is_found(each(-4.0, -2.0, -1.0, 0.0, 1.0, 1.5, 1.8, 2.0, 2.2, 2.5, 3.0), 1.0)
 }
