@@ -27,6 +27,8 @@ None.
   trailing edge has no thickness unless it's cut off.
 - "Nearest" weighs a miss in thickness and one in camber equally. If the nearest isn't close enough
   but a slightly farther one is, that one is used.
+- An outline has 256 straight pieces on each surface. If the nearest of those only just misses, the
+  search tries outlines with shorter pieces at the nose and tail, and uses one if it's close enough.
 - An outline that hooks back under itself doesn't count as a section, so camber stops short of 50%.
 - Nor does a circle whose center is less than 0.00001 left of the origin, as rounding could mix up
   its two surfaces. That only rules out the thinnest plates with over 49.8% of camber.

@@ -121,7 +121,8 @@ formulas, the complex arithmetic, and that the starting points lie on the circle
 **Also only tested**
 - The search finds a close enough shape if any circle gives one, even at the edge of what circles
   can give, and otherwise offers a near one. That may not be the very nearest. NOTES.md says which
-  circles don't count. It's known to miss a few shapes that are about 99.6% thick (see REVIEWS.md).
+  circles don't count. It's also given the shapes of true curves, measured at 40,000 points. At the edge,
+  one that's only just within 0.02% of such a curve can still be refused, as the drawn line differs.
 - The lift matches textbook formulas, in the printed table too, and a separate panel method that's
   run on the template's outline. So does a glider's angle, and its template is the same, byte for
   byte, as without weight and span.

@@ -1,7 +1,7 @@
 // Searches for the circle whose section is nearest to a wanted shape.
 import ./complex { Complex }
 import ./joukowski { Circle }
-import ./section { Section, Shape }
+import ./section { Sampling, Section, Shape }
 import ./simplex { Place }
 
 // How far the thickness and the camber may each be from what's wanted, as a fraction of the chord.
@@ -36,15 +36,28 @@ pub fn Fit.is_close(self) -> Bool {
 pub fn nearest(wanted: Shape) -> Fit {
   claim identical(result.wanted, wanted)
 
-  fit = fit_at(search_for(wanted), wanted)
-  if fit.is_close() or distance(fit.found, wanted) > near_miss { return fit }
+  fit = nearest_with(:even, wanted)
+  if not fit.is_near_miss() { return fit }
+
+  // A circle may give the shape after all, at a place that even sampling steps over.
+  finer = nearest_with(:fine_ends, wanted)
+  if finer.is_close() { finer } else { fit }
+}
+
+fn Fit.is_near_miss(self) -> Bool { not @is_close() and distance(@found, @wanted) <= near_miss }
+
+fn nearest_with(sampling: Sampling, wanted: Shape) -> Fit {
+  claim identical(result.wanted, wanted)
+
+  fit = fit_for(wanted, sampling, wanted)
+  if not fit.is_near_miss() { return fit }
 
   // The nearest shape misses by too much in one figure, but one that shares the miss between the
   // two may still be close enough. Aiming at those is surer than creeping along the edge to them.
   reach = tolerance - 2.0 * as_good_as_exact
   for thickness in [wanted.thickness - reach, wanted.thickness + reach] {
     for camber in [wanted.camber - reach, wanted.camber + reach] {
-      other = fit_at(search_for(Shape { thickness, camber }), wanted)
+      other = fit_for(Shape { thickness, camber }, sampling, wanted)
       if other.is_close() { return other }
     }
   }
@@ -52,16 +65,15 @@ pub fn nearest(wanted: Shape) -> Fit {
   fit
 }
 
-fn search_for(target: Shape) -> Place {
-  simplex.minimize(first_guess(target), as_good_as_exact, place => {
-    section = Section.of(circle_at(place)) else return F64.infinity()
-    distance(section.shape(), target)
+// Aims at the target, which may be a little off what's wanted.
+fn fit_for(target: Shape, sampling: Sampling, wanted: Shape) -> Fit {
+  best = simplex.minimize(first_guess(target), as_good_as_exact, place => {
+    tried = Section.of(circle_at(place), sampling) else return F64.infinity()
+    distance(tried.shape(), target)
   })
-}
 
-fn fit_at(place: Place, wanted: Shape) -> Fit {
-  section =
-    Section.of(circle_at(place)) else panic("the search starts at a section, and only improves")
+  section = Section.of(circle_at(best), sampling)
+    else panic("the search starts at a section, and only improves")
   Fit { wanted, found: section.shape(), section }
 }
 

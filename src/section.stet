@@ -7,6 +7,13 @@ import ./joukowski { Circle }
 // of its true curve.
 const pieces_per_surface = 256
 
+// Where an outline is all but upright, its thickness or camber can peak inside a piece that's near
+// an edge. `fine_ends` splits the pieces there.
+pub type Sampling = even | fine_ends
+
+const pieces_per_end = 8
+const splits_per_piece = 16
+
 // Both are fractions of the chord. The camber is negative if the section bows downward.
 pub data Shape { thickness: F64, camber: F64 }
 
@@ -48,13 +55,15 @@ pub type Section {
 
 // Returns none if the outline hooks back under itself, since it then has no one thickness at each
 // place along the chord, and is no wing.
-pub fn Section.of(circle: Circle) -> Section? {
+pub fn Section.of(circle: Circle, sampling: Sampling = :even) -> Section? {
   claim if result is some(section) { identical(section.circle, circle) }
 
   nose_angle = find_nose_angle(circle)
   nose = circle.points_at([nose_angle])
-  upper = try Surface.of(nose + circle.points_at(angles_between(nose_angle, 0.0)) + [one])
-  lower = try Surface.of(nose + circle.points_at(angles_between(nose_angle, tau)) + [one])
+  over = circle.points_at(angles_between(nose_angle, 0.0, sampling))
+  under = circle.points_at(angles_between(nose_angle, tau, sampling))
+  upper = try Surface.of(nose + over + [one])
+  lower = try Surface.of(nose + under + [one])
   Section { circle, chord: two - joukowski.to_wing(nose[0]), upper, lower }
 }
 
@@ -114,10 +123,18 @@ fn find_nose_angle(circle: Circle) -> F64 {
 }
 
 // Leaves out both ends. Even steps on the circle crowd toward the edges, where the outline bends.
-fn angles_between(from: F64, to: F64) -> List<F64> {
-  List.filled_by(pieces_per_surface - 1, at => {
-    from + (to - from) * F64(at + 1) / F64(pieces_per_surface)
-  })
+fn angles_between(from: F64, to: F64, sampling: Sampling) -> List<F64> {
+  splits = if sampling == :fine_ends { splits_per_piece } else { 1 }
+  steps = pieces_per_surface * splits
+  var angles = List<F64>()
+  for step in 1..steps {
+    is_near_end = min(step, steps - step) < pieces_per_end * splits
+    if is_near_end or step % splits == 0 {
+      angles.push(from + (to - from) * F64(step) / F64(steps))
+    }
+  }
+
+  angles
 }
 
 // Takes the circle's points, from the nose's to the trailing edge's.
