@@ -888,3 +888,17 @@ test "an all but round shape that a circle gives is drawn" with scenarios {
     expect read_file("rib.pdf") is not none
   })
 }
+
+test "a thin, deeply curved plate's cut tail has its true height" with scenarios {
+  (arguments, row) = each(
+    ("-t 0.1 -c 49.5 --chord 10000 --trailing-edge 3", "1 10000 10.0 0.0 0.1"),
+    ("-t 0.3 -c 49.8 --chord 1000 --trailing-edge 0.1", "1 1000 3.0 0.0 0.0"),
+    ("-t 0 -c 40 --chord 10000 --trailing-edge 70", "1 10000 0.3 0.0 0.0"),
+  )
+  with_tool(() => {
+    (_, some(table)) =
+      run_command(arguments).stdout.cut_text("{rib_heading}\n") else panic("there's no table")
+    expect table.lines()[0].words().list().join(" ") == row
+    expect read_file("rib.pdf") is not none
+  })
+}
