@@ -1,4 +1,7 @@
+import ./complex { Complex }
+import ./joukowski { Circle }
 import ./samples { sample_rib, spar }
+import ./section { Section }
 import ./wood { WoodSize }
 
 test "with no wood, a rib is whole, however small it is" (chord: Chord) {
@@ -131,4 +134,68 @@ test "a rib's heights take in its offcuts, and leave out what a notch removes" {
   // This notch takes off the peak, so its back corner is the highest that's left.
   cut = CutRib.of(whole, wood_with("top,30,60,1"))
   expect cut.heights.high == cut.notches[0].back.y and cut.heights.high < all.high
+}
+
+// How far the top of a line to cut gets below its underside, in micrometers. Every spot of each is
+// set against every piece of the other that's above or below it.
+fn deepest_crossing(outline: [Spot], is_tail_cut: Bool) -> F64 {
+  front = outline[0].x
+  back = outline.map(spot => spot.x).max() else panic("a line has spots")
+  turn = outline.find_where(spot => spot.x == back and (is_tail_cut or spot.y == 0))
+    else panic("the line reaches its tail")
+  top = outline[..=turn]
+  rest = outline[turn + Int(is_tail_cut)..]
+  underside = if front == 0 { rest } else { rest[..rest.size - 1] }
+  max(most_past(underside, top, 1.0), most_past(top, underside, -1.0))
+}
+
+fn most_past(spots: [Spot], line: [Spot], upward: F64) -> F64 {
+  var most = 0.0
+  for spot in spots {
+    for at in 1..line.size {
+      (from, to) = (line[at - 1], line[at])
+      if from.x == to.x or not (min(from.x, to.x) <= spot.x <= max(from.x, to.x)) { continue }
+      y = F64(from.y) + F64((to.y - from.y) * (spot.x - from.x)) / F64(to.x - from.x)
+      most = max(most, upward * (F64(spot.y) - y))
+    }
+  }
+
+  most
+}
+
+type PowerOfTen = F64 where -5.0 <= it <= 3.0
+type Bearing = F64 where -0.9 <= it <= 0.9
+
+fn check_uncrossed(power: PowerOfTen, bearing: Bearing, is_fine: Bool, chord: Chord, wood: Wood) {
+  left = F64(10).pow(power)
+  circle = Circle { center: Complex { re: -left, im: (1.0 + left) * bearing.tan() } }
+  section = Section.of(circle, if is_fine { :fine_ends } else { :even }) else return
+  cut = CutRib.of(Rib.of(section, chord), wood) catch :between_ends { return }
+  expect deepest_crossing(cut.outline, wood.trailing_edge is not none) <= 2.0
+
+  // A height of -1 is a touch, and is printed as 0.0.
+  expect cut.nose_height() >= -1 and cut.tail_height() >= -1
+}
+
+test "no rib's top is over 0.002 mm below its underside, cut or uncut" (
+  power: PowerOfTen,
+  bearing: Bearing,
+  is_fine: Bool,
+  chord: Chord,
+  leading_edge: WoodSize?,
+  trailing_edge: WoodSize?,
+) {
+  check_uncrossed(power, bearing, is_fine, chord, Wood { leading_edge, trailing_edge })
+}
+
+test "nor is that of the thinnest or the steepest, at any size" {
+  set_time_limit(120s)
+  chord = each(Chord.of(1.5), Chord.of(180), Chord.of(10_000)) else panic("it's in range")
+  check_uncrossed(
+    each(-5.0, -3.5, -2.0, -1.0),
+    each(0.1, 0.7, 0.785, -0.785),
+    each(false, true),
+    chord,
+    each(Wood {}, Wood { leading_edge: 0.1, trailing_edge: 0.1 }),
+  )
 }
