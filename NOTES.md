@@ -19,6 +19,7 @@ None.
    carries my glider in ideal flow.
 10. Weight and span never change the template.
 11. Any angle that I'm given for my glider is from -10 to 10 degrees.
+12. No rib's top is drawn more than 0.002 mm below its underside.
 
 ## Other rules
 - The chord runs from the trailing edge to the point farthest from it. Thickness, camber and the
@@ -29,6 +30,8 @@ None.
   but a slightly farther one is, that one is used.
 - An outline has 256 straight pieces on each surface. If the nearest of those only just misses, the
   search tries outlines with shorter pieces at the nose and tail, and uses one if it's close enough.
+- Where those pieces would cut through the other surface, as on thin or very deeply curved sections,
+  each surface also gets a point straight above or below each of the other's.
 - An outline that hooks back under itself doesn't count as a section, so camber stops short of 50%.
 - Nor does a circle whose center is less than 0.00001 left of the origin, as rounding could mix up
   its two surfaces. That only rules out the thinnest plates with over 49.8% of camber.

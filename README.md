@@ -118,6 +118,10 @@ within 0.000001 of where it started on the circle. It's proved that those are th
 are drawn and added up, and that no report or template comes out unless they all pass. The mapping's
 formulas, the complex arithmetic, and that the starting points lie on the circle are only tested.
 
+It's also checked that a whole rib's top is nowhere more than 0.001 mm below its underside. If it
+were, the program would crash and save nothing. No input is known to do that. That a cut rib stays
+within 0.002 mm, so that Nose and Tail are never negative, is only tested.
+
 **Also only tested**
 - The search finds a close enough shape if any circle gives one, even at the edge of what circles
   can give, and otherwise offers a near one. That may not be the very nearest. NOTES.md says which

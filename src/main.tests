@@ -893,7 +893,7 @@ test "a thin, deeply curved plate's cut tail has its true height" with scenarios
   (arguments, row) = each(
     ("-t 0.1 -c 49.5 --chord 10000 --trailing-edge 3", "1 10000 10.0 0.0 0.1"),
     ("-t 0.3 -c 49.8 --chord 1000 --trailing-edge 0.1", "1 1000 3.0 0.0 0.0"),
-    ("-t 0 -c 40 --chord 10000 --trailing-edge 70", "1 10000 0.3 0.0 0.0"),
+    ("-t 0 -c 40 --chord 10000 --trailing-edge 70", "1 10000 0.2 0.0 0.0"),
   )
   with_tool(() => {
     (_, some(table)) =

@@ -29,11 +29,44 @@ pub fn Rib.of(section: Section, chord: Chord) -> Rib {
   claim is_to_scale(result.upper, section.upper.points, chord)
   claim is_to_scale(result.lower, section.lower.points, chord)
 
-  Rib {
-    chord,
-    upper: section.upper.points.map(point => enlarged(point, chord)),
-    lower: section.lower.points.map(point => enlarged(point, chord)),
+  // Near the ends of a thin, steep rib, half a micrometer along the chord is many up or down, so
+  // rounding can make its surfaces cross. They're then rounded apart, for as far as it takes.
+  bows_up = section.circle.center.im > 0.0
+  var margin = 0
+  loop {
+    made = Rib {
+      chord,
+      upper: section.upper.points.map(point => enlarged(point, chord, margin, :up, bows_up)),
+      lower: section.lower.points.map(point => enlarged(point, chord, margin, :down, not bows_up)),
+    }
+
+    if not made.is_crossed() { return made }
+    if margin > chord.units {
+      panic("a section's surfaces don't cross, and were rounded apart")
+    }
+
+    margin = 2 * margin + 1
   }
+}
+
+// The top is somewhere more than a micrometer below the underside. Rounding the corners of a cut
+// end can add one more.
+fn Rib.is_crossed(self) -> Bool {
+  @upper.any(spot => is_beyond(spot, @lower, -1)) or @lower.any(spot => is_beyond(spot, @upper, 1))
+}
+
+// The spot is more than a micrometer above the line, or below it if `upward` is -1.
+fn is_beyond(spot: Spot, line: [Spot], upward: Int) -> Bool {
+  first = line.partition_point(other => other.x < spot.x)
+  after = line.partition_point(other => other.x <= spot.x)
+  if first < after {
+    return line[first..after].any(other => upward * (spot.y - other.y) > 1)
+  }
+
+  from = line[after - 1]
+  to = line[after]
+  run = to.x - from.x
+  upward * ((spot.y - from.y) * run - (to.y - from.y) * (spot.x - from.x)) > run
 }
 
 // Every point is within a micrometer of where the chord's scale puts it, both along and across.
@@ -44,11 +77,27 @@ spec fn is_to_scale(line: [Spot], points: [Point], chord: Chord) -> Bool {
   }
 }
 
-fn enlarged(point: Point, chord: Chord) -> Spot {
-  Spot { x: share_of(chord, point.x), y: share_of(chord, point.y) }
+// Within `margin` of either end, this rounds away from the other surface. Along the chord, that's
+// away from the middle on the outside of the rib's bow, and toward it on the inside.
+fn enlarged(point: Point, chord: Chord, margin: Int, outward: Rounding, is_outside: Bool) -> Spot {
+  x = point.x * F64(chord.units)
+  is_apart = x < F64(margin) or x > F64(chord.units - margin)
+  is_ahead = x < F64(chord.units / 2)
+  along: Rounding = if not is_apart {
+    :nearest
+  } else if is_ahead == is_outside {
+    :down
+  } else {
+    :up
+  }
+
+  across: Rounding = if is_apart { outward } else { :nearest }
+  Spot { x: share_of(chord, point.x, along), y: share_of(chord, point.y, across) }
 }
 
-fn share_of(chord: Chord, share: F64) -> Int {
+type Rounding = nearest | down | up
+
+fn share_of(chord: Chord, share: F64, rounding: Rounding) -> Int {
   require -1.0 <= share <= 1.0
 
   claim (F64(result) - share * F64(chord.units)).abs() <= 1.0
@@ -57,7 +106,14 @@ fn share_of(chord: Chord, share: F64) -> Int {
   claim if share == 0.0 { result == 0 }
   claim if share == 1.0 { result == chord.units }
 
-  (share * F64(chord.units)).round().to_int() else panic("a share of a chord fits in an Int")
+  exact = share * F64(chord.units)
+  rounded = match rounding {
+    :nearest => exact.round()
+    :down => exact.floor()
+    :up => exact.ceil()
+  }
+
+  rounded.to_int() else panic("a share of a chord fits in an Int")
 }
 
 // Returns the place on a surface that's `x` behind the nose.

@@ -19,7 +19,7 @@ test "a symmetric rib is as thick as its section says" {
   expect F64(2 * top).is_near(200_000.0 * section.shape().thickness, 1.0)
 }
 
-expect enlarged(Point { x: 0.25, y: -0.1 }, 180.975) == Spot { x: 45_244, y: -18_098 }
+expect enlarged(Point { x: 0.25, y: -0.1 }, 180.975, 0, :up, true) == Spot { x: 45_244, y: -18_098 }
 
 test "a place between two points is on the straight piece that joins them" {
   line = [(0, 0), (0, 4), (3, 14), (6, -6), (9, 0)].map(((x, y)) => Spot { x, y })

@@ -14,6 +14,9 @@ pub type Sampling = even | fine_ends
 const pieces_per_end = 8
 const splits_per_piece = 16
 
+// Surfaces that overlap by less than this only touch. It's 0.0001 mm on the longest chord.
+const touch = 1e-8
+
 // Both are fractions of the chord. The camber is negative if the section bows downward.
 pub data Shape { thickness: F64, camber: F64 }
 
@@ -62,8 +65,15 @@ pub fn Section.of(circle: Circle, sampling: Sampling = :even) -> Section? {
   nose = circle.points_at([nose_angle])
   over = circle.points_at(angles_between(nose_angle, 0.0, sampling))
   under = circle.points_at(angles_between(nose_angle, tau, sampling))
-  upper = try Surface.of(nose + over + [one])
-  lower = try Surface.of(nose + under + [one])
+  var upper = try Surface.of(nose + over + [one])
+  var lower = try Surface.of(nose + under + [one])
+
+  // On a thin, curved plate, a straight piece can cut through the other surface. The true curves
+  // never cross, so nor do surfaces whose points are right above one another.
+  if are_crossed(upper, lower) {
+    (upper, lower) = (try upper.matched_to(lower, circle), try lower.matched_to(upper, circle))
+  }
+
   Section { circle, chord: two - joukowski.to_wing(nose[0]), upper, lower }
 }
 
@@ -144,7 +154,7 @@ fn Surface.of(take starts: List<Complex>) -> Surface? {
   nose = joukowski.to_wing(starts[0])
   var points: List<Point> = [Point { x: 0.0, y: 0.0 }], last_x = 0.0
   for w in starts[1..starts.size - 1] {
-    Complex { re: x, im: y } = (joukowski.to_wing(w) - nose) / (two - nose)
+    Complex { re: x, im: y } = placed(w, nose)
     if not (last_x < x < 1.0 and -1.0 <= y <= 1.0) { return none }
     points.push(Point { x, y })
     last_x = x
@@ -153,6 +163,64 @@ fn Surface.of(take starts: List<Complex>) -> Surface? {
   points.push(Point { x: 1.0, y: 0.0 })
   Surface { points, starts }
 }
+
+fn are_crossed(upper: Surface, lower: Surface) -> Bool {
+  upper.passes_beyond(lower, -1.0) or lower.passes_beyond(upper, 1.0)
+}
+
+// Whether any of its points is above the other surface, or below it if `upward` is -1.
+fn Surface.passes_beyond(self, other: Surface, upward: F64) -> Bool {
+  var after = 1
+  for point in @points {
+    while other.points[after].x < point.x { after += 1 }
+    left = other.points[after - 1]
+    right = other.points[after]
+    run = right.x - left.x
+    excess = (point.y - left.y) * run - (right.y - left.y) * (point.x - left.x)
+    if upward * excess > touch * run { return true }
+  }
+
+  false
+}
+
+// Adds a point of the true curve at each place along the chord where the other surface has one.
+fn Surface.matched_to(self, other: Surface, circle: Circle) -> Surface? {
+  nose = joukowski.to_wing(@starts[0])
+  var starts: List<Complex> = [@starts[0]], next = 1
+  for at in 1..@points.size {
+    var last_x = @points[at - 1].x
+    while other.points[next].x < @points[at].x {
+      w = start_between(@starts[at - 1], @starts[at], other.points[next].x, nose, circle)
+      x = placed(w, nose).re
+      if last_x < x < @points[at].x {
+        starts.push(w)
+        last_x = x
+      }
+
+      next += 1
+    }
+
+    if at < @points.size - 1 { starts.push(@starts[at]) }
+  }
+
+  Surface.of(starts + [one])
+}
+
+// Bisects an arc of the circle for the point that's placed at `x`, to a millionth of the arc.
+fn start_between(from: Complex, to: Complex, x: F64, nose: Complex, circle: Circle) -> Complex {
+  radius = circle.radius()
+  var ahead = from, behind = to
+  for _ in 0..20 {
+    spoke = (ahead + behind) / 2.0 - circle.center
+    middle = circle.center + spoke * (radius / spoke.abs())
+    if placed(middle, nose).re < x { ahead = middle } else { behind = middle }
+  }
+
+  behind
+}
+
+// Where a point of the circle is on the section, given where the nose is in the wing's plane.
+fn placed(w: Complex, nose: Complex) -> Complex { (joukowski.to_wing(w) - nose) / (two - nose) }
 
 fn Surface.height_at(self, x: F64) -> F64 {
   after = max(@points.partition_point(point => point.x < x), 1)

@@ -31,7 +31,8 @@ test "no point is farther from the trailing edge than the nose" (left: Left, up:
 
 test "the upper surface is above the lower one" (left: Left, up: Up) {
   section = section_at(-left, up)
-  expect section.upper.points.all(point => point.y >= section.lower.height_at(point.x) - 1e-5)
+  expect section.upper.points.all(point => point.y >= section.lower.height_at(point.x) - 2e-8)
+  expect section.lower.points.all(point => point.y <= section.upper.height_at(point.x) + 2e-8)
 }
 
 test "a circle's mirror image has the opposite camber" (left: Left, up: Up) {
