@@ -1,6 +1,9 @@
-import ./rib { Rib }
+import ./complex { Complex }
+import ./joukowski { Circle }
+import ./rib { Chord, Rib }
 import ./rib_set
-import ./section { Shape }
+import ./section { Section, Shape }
+import ./samples { spar }
 import ./wood { Wood }
 
 fn usual_fit() -> Fit { search.nearest(Shape { thickness: 0.12, camber: 0.04 }) }
@@ -163,4 +166,38 @@ test "a label is nearer to its own rib, with no camber or a negative one" {
   (camber, chords) = each((-0.04, rib_set.chords(200, 180, 5)), (0.0, rib_set.chords(225, 135, 4)))
   fit = search.nearest(Shape { thickness: 0.12, camber })
   check_labels(rib_set.cut_all(fit.section, chords, Wood {}))
+}
+
+type PowerOfTen = F64 where -3.0 <= it <= 2.0
+type Bearing = F64 where -0.8 <= it <= 0.8
+type SetChord = Chord where it <= 600
+type FewRibs = Int where 2 <= it <= 5
+
+fn check_set(power: PowerOfTen, bearing: Bearing, chords: [Chord], wood: Wood) {
+  left = F64(10).pow(power)
+  circle = Circle { center: Complex { re: -left, im: (1.0 + left) * bearing.tan() } }
+  section = Section.of(circle) else return
+  ribs = rib_set.cut_all(section, chords, wood) catch _ { return }
+  check_labels(ribs)
+}
+
+test "any label is at most half as far from its own rib, clear of the cuts, and whole on a sheet" (
+  power: PowerOfTen,
+  bearing: Bearing,
+  root: SetChord,
+  tip: SetChord,
+  count: FewRibs,
+) {
+  set_time_limit(120s)
+  check_set(power, bearing, rib_set.chords(root, tip, count), Wood {})
+}
+
+// A wide notch lets the next rib come so near that their whole outlines overlap.
+test "so is one whose rib is cut, however much that takes off" {
+  set_time_limit(120s)
+  spars = each("top,50,100,1", "bottom,50,100,1", "top,50,100,1 bottom,50,100,1", "top,30,5,3")
+  wood = Wood { leading_edge: 0.5, spars: spars.words().map(text => spar(text)) }
+  chords =
+    each(rib_set.chords(104, 104, 3), rib_set.chords(104, 260, 4), rib_set.chords(160, 110, 4))
+  check_set(each(-0.5, 0.0, 2.0), each(0.0, -0.2, 0.2), chords, wood)
 }
