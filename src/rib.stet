@@ -106,14 +106,14 @@ fn share_of(chord: Chord, share: F64, rounding: Rounding) -> Int {
   claim if share == 0.0 { result == 0 }
   claim if share == 1.0 { result == chord.units }
 
-  exact = share * F64(chord.units)
-  rounded = match rounding {
-    :nearest => exact.round()
-    :down => exact.floor()
-    :up => exact.ceil()
+  // Just under a half leaves a whole number alone, even if the product is a hair off.
+  lean = match rounding {
+    :nearest => 0.0
+    :down => -0.49999999
+    :up => 0.49999999
   }
 
-  rounded.to_int() else panic("a share of a chord fits in an Int")
+  (share * F64(chord.units) + lean).round().to_int() else panic("a share of a chord fits in an Int")
 }
 
 // Returns the place on a surface that's `x` behind the nose.
