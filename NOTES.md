@@ -20,6 +20,8 @@ None.
 10. Weight and span never change the template.
 11. Any angle that I'm given for my glider is from -10 to 10 degrees.
 12. No rib's top is drawn more than 0.002 mm below its underside.
+13. A rib's label is at most half as far from it as from any other rib. That's measured from the
+    lettering to each rib's whole outline, as it is before notches and strips.
 
 ## Other rules
 - The chord runs from the trailing edge to the point farthest from it. Thickness, camber and the
@@ -65,8 +67,10 @@ None.
   long and 145 mm tall is always whole on one sheet.
 - Joined sheets get no more rows than their tallest rib needs alone, and no more columns than their
   longest needs.
-- With `--ribs` or any wood, each rib's number and chord are written under its nose. In a set, each
-  sheet's title says which ribs it's for, and only sheets with the same title are joined.
+- With `--ribs` or any wood, each rib's number and chord are written about 1 mm under it, clear of
+  every line to cut and whole on a sheet. The label starts at the first place from the nose where
+  the other ribs are four times as far, or failing that, twice.
+- In a set, each sheet's title says which ribs it's for, and only sheets with the same title are joined.
 - Lift is withheld angle by angle. That happens to sections under about 0.2% thick, or under about
   1% when the camber nears 50%.
 - A template replaces an older file without asking. A run that draws none leaves that file as it was.

@@ -44,7 +44,7 @@ Weight and span work with all the other options, and never change the template.
       --leading-edge 6 --trailing-edge 24 --spar top,25,5,3 --spar bottom,25,5,3
 
 - `--ribs` draws 2 to 50 ribs, whose chords step evenly from `--chord` to `--tip-chord`. They share
-  sheets. Only join sheets that have the same title.
+  sheets, and each has its label just under it. Only join sheets that have the same title.
 - `--leading-edge` and `--trailing-edge` cut that many millimeters off the nose or tail. What comes
   off is dashed. The report's table of ribs has the height of each cut end, for choosing strips.
 - `--spar top,25,5,3` notches the top at 25% of each rib's whole chord, 5 mm wide and 3 mm deep.
@@ -122,6 +122,10 @@ It's also checked that a whole rib's top is nowhere more than 0.001 mm below its
 were, the program would crash and save nothing. No input is known to do that. That a cut rib stays
 within 0.002 mm, so that Nose and Tail are never negative, is only tested.
 
+A label only goes where it's been measured to be at most half as far from its rib as from any other
+on those sheets. If there were no such place, that would be a crash too, and none is known. The
+measuring is only tested.
+
 **Also only tested**
 - The search finds a close enough shape if any circle gives one, even at the edge of what circles
   can give, and otherwise offers a near one. That may not be the very nearest. NOTES.md says which
@@ -131,7 +135,8 @@ within 0.002 mm, so that Nose and Tail are never negative, is only tested.
   run on the template's outline. So does a glider's angle, and its template is the same, byte for
   byte, as without weight and span.
 - Ribs are at most 12 mm apart, as many share a sheet as fit, and one that fits on a sheet isn't
-  split. Their labels are clear of the lines to cut, and the ends that come off are dashed.
+  split. Their labels are clear of the lines to cut and whole on a sheet, and the ends that come off
+  are dashed.
 - The table of ribs, and that a tapered wing's newtons are for its mean chord.
 - A script compares the built program's sets, up to the largest, with a separate model of the rules
   for chords, cuts and wood.

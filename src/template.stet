@@ -1,6 +1,7 @@
 // Draws ribs at full size, on as many sheets as it takes.
 import ./cutting { CutRib }
 import ./figures
+import ./labels
 import ./pdf { Drawing, Label, Part, Window }
 import ./rib { Spot }
 import ./search { Fit }
@@ -11,10 +12,7 @@ const ruler_length = 100_000
 const window_size = Spot { x: window_width, y: window_height }
 const window_corner = Spot { x: window_left, y: window_bottom }
 
-// A rib's label has its baseline this far below the rib. That keeps it inside the gap to the next
-// rib, and inside a window's clearance.
-const label_drop = 4_000
-const label_height = 3_000
+// A label may start at its rib's tail.
 const label_room = 60_000  // The longest is about 40 mm.
 
 pub data Template { file: Text, sheet_count: Int }
@@ -62,7 +60,7 @@ pub fn draw(fit: Fit, ribs: [CutRib], has_labels: Bool, paper: Paper) -> Templat
 }
 
 fn part_for(stack: Stack, title: Str, has_labels: Bool) -> Part {
-  width = if has_labels { max(stack.length, label_room) } else { stack.length }
+  width = if has_labels { stack.length + label_room } else { stack.length }
   Part {
     figure: figure(stack, has_labels),
     reach: max(width, max(stack.heights.high, -stack.heights.low)) + clearance,
@@ -144,7 +142,7 @@ fn figure(stack: Stack, has_labels: Bool) -> Drawing {
 
     draw_guides(edit drawing, placed)
     drawing.line(:cut, placed.moved(placed.cut.outline))
-    if has_labels { draw_label(edit drawing, placed) }
+    if has_labels { draw_label(edit drawing, placed, stack) }
   }
 
   drawing
@@ -164,14 +162,9 @@ fn draw_guides(edit drawing: Drawing, placed: Placed) {
   for offcut in placed.cut.offcuts { drawing.line(:dashed, placed.moved(offcut)) }
 }
 
-// Under the nose, a usual rib is much nearer to its own label than the next rib is.
-fn draw_label(edit drawing: Drawing, placed: Placed) {
-  at = Spot { x: 0, y: placed.level + placed.cut.heights.low - label_drop }
-  drawing.label(
-    at,
-    label_height,
-    "Rib {placed.number}: {figures.length(placed.cut.whole.chord)} chord",
-  )
+fn draw_label(edit drawing: Drawing, placed: Placed, stack: Stack) {
+  text = "Rib {placed.number}: {figures.length(placed.cut.whole.chord)} chord"
+  drawing.label(labels.place(text, placed, stack), labels.height, text)
 }
 
 fn all_sheets(layout: Layout, title: Str) -> List<Drawing> {

@@ -114,7 +114,8 @@ def joined_ribs(path, paper):
             text, corner, size = labels[at]
             assert all(is_inside(p - shift, -reach, reach) for p in (low, high, corner, corner + size))
             assert at in unsplit or (high - low).real > 235 or (high - low).imag > 145
-            assert corner.imag + size.imag < low.imag
+            over_label = [p for p in drawn[at] if corner.real <= p.real <= corner.real + size.real]
+            assert all(corner.imag + size.imag < p.imag for p in over_label)
             if at + 1 < len(boxes):
                 next_top = boxes[at + 1][1].imag
                 assert 5 <= low.imag - next_top <= 12 and corner.imag - 1 > next_top
