@@ -13,7 +13,8 @@ It needs Linux, the GNU C library (for `cexp` and `csqrt`) and a C compiler. Bui
     out/wing -t 9 -c 2.5 --chord 304.8 --paper letter -o root.pdf --speed 7 -a 0 -a 3
 
 Thickness and camber are percentages of the chord, which is in millimeters. The template goes in
-rib.pdf unless you name another file. `--speed` is from 0.1 to 100 m/s. `--help` lists the options.
+rib.pdf unless you name another file, and **replaces any file of that name** without asking.
+`--speed` is from 0.1 to 100 m/s. `--help` lists the options.
 
 **Print at actual size (100%), and measure both 100 mm rulers before you cut.** A long rib takes
 several sheets, which overlap so that their crosses meet.
@@ -64,6 +65,7 @@ its ends or around a notch, nothing is saved. NOTES.md says how that's measured.
 | 4 | The template is saved, but some lift or the glider's angle is withheld, as pressure and circulation disagree. |
 | 5 | A point didn't map back to the circle, so nothing is reported or saved. No input is known to do this. |
 | 6 | A rib would lack 1 mm of wood, so nothing is saved. The message says which rib, and where. |
+| 101 | The program crashed. |
 
 ## How sure you can be
 The proofs cover what happens between reading your options and writing out the results. These jobs,

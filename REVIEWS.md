@@ -94,3 +94,7 @@ Most of this used the released program, built as README.md says.
 - **About 40 odd command lines,** such as `-o -`, `--accept-nearest=false` and `--weight 1,200`. None
   was misread. Extra zeros, as in `--weight 500.0000`, are accepted.
 - **Not tried:** a PDF viewer or a printer, as there's still none.
+
+## 2027-01-06, what became of those
+Both bugs are fixed, and so are questions 5 and 7. The owner settled the others with no change to the
+program. README.md now says that a template replaces any file of its name, and that a crash exits with 101.
