@@ -48,8 +48,12 @@ pub fn place(text: Str, placed: Placed, stack: Stack) -> Spot {
   others = stack.ribs
     .filter(other => other.number != placed.number)
     .flat_map(other => [other.moved(other.cut.whole.upper), other.moved(other.cut.whole.lower)])
+
+  // On a small rib, many spots are all but in one place.
+  var spots = copy underside
+  spots.dedup_by(spot => spot.x / 100)
   for times in [4.0, 2.0] {
-    for spot in underside {
+    for spot in spots {
       at = hung_from(spot.x, text, placed, underside)
       box = box_at(at, text)
       if not is_whole_on_sheet(box, spot.x, layout) { continue }
