@@ -1,7 +1,8 @@
 // Cuts a rib to take its wood, unless too little of the rib would be left. Lengths are in
 // micrometers.
+import ./geometry { Spot, highest, is_on, lowest, spot_at }
 import ./notch { Notch, back_of, front_of, is_notch_for, parts_per_micrometer }
-import ./rib { Chord, Rib, Spot, highest, is_on, lowest, spans, spot_at }
+import ./rib { Chord, Rib, spans }
 import ./sheets { Span }
 import ./wood { Side, Spar, Wood }
 

@@ -2,6 +2,7 @@ import ./complex { Complex }
 import ./joukowski { Circle }
 import ./samples { sample_rib, spar }
 import ./section { Section }
+import ./units { Millimeters }
 import ./wood { WoodSize }
 
 test "with no wood, a rib is whole, however small it is" (chord: Chord) {
@@ -112,7 +113,7 @@ test "two notches may be exactly 1 mm apart, and no nearer" {
 test "a floor may come exactly 1 mm from the opposite surface, or the opposite floor" {
   whole = sample_rib(200)
   room = Notch.of(whole, spar("top,25,5,1")).wood_beyond(whole)
-  deepest = rib.Millimeters.units(room)
+  deepest = Millimeters.units(room)
   (side, opposite) = each(("top", "bottom"), ("bottom", "top"))
   expect shortage_with("{side},25,5,{deepest}") is none
   expect shortage_with("{side},25,5,{deepest + 0.001}") is :beyond_floor(_)

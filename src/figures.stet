@@ -1,6 +1,6 @@
 // Numbers as they're shown to people.
-import ./rib { Millimeters }
 import ./section { Shape }
+import ./units { Millimeters }
 
 // Never gives "-0.00".
 pub fn fixed(value: F64, places: Int) -> Text {

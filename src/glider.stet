@@ -1,7 +1,6 @@
 // The whole glider that a wing has to carry.
-import ./rib { Millimeters }
+import ./units { Grams, Millimeters }
 
-pub type Grams = Decimal(3)
 pub type Weight = Grams where 1 <= it <= 100_000, "has to be from 1 to 100000 grams"
 pub type Span = Millimeters where 1 <= it <= 100_000, "has to be from 1 to 100000 millimeters"
 

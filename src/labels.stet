@@ -1,6 +1,6 @@
 // Finds a place for a rib's label where it can't be taken for another rib's. Lengths are in
 // micrometers, and y goes up.
-import ./rib { Spot }
+import ./geometry { Spot }
 import ./sheets { clearance, window_width }
 import ./stacks { Layout, Placed, Stack }
 
@@ -79,7 +79,7 @@ fn hung_from(x: Int, text: Str, placed: Placed, underside: [Spot]) -> Spot {
 
   for side in [from, to] {
     if 0 <= side < placed.cut.whole.chord.units {
-      ceiling = min(ceiling, rib.spot_at(underside, side, :floor).y)
+      ceiling = min(ceiling, geometry.spot_at(underside, side, :floor).y)
     }
   }
 

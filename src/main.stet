@@ -8,12 +8,13 @@ import ./glider { Glider, Span, Weight }
 import ./joukowski
 import ./lift { Degrees, Wing }
 import ./report { Flight, Report, Speed }
-import ./rib { Chord, Millimeters }
+import ./rib { Chord }
 import ./rib_set { Misfit, RibCount }
 import ./search { Fit }
 import ./section { Section, Shape }
 import ./sheets { Paper }
 import ./template
+import ./units { Millimeters }
 import ./wood { Spar, Wood, WoodSize }
 
 // Finds a Joukowski wing section for a model glider, estimates its ideal lift and draws its ribs.

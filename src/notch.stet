@@ -1,5 +1,6 @@
 // Where a spar's notch goes on a rib. Lengths are in micrometers, unless they say otherwise.
-import ./rib { Chord, Rib, Spot, excess, highest, is_on, lowest, spot_at }
+import ./geometry { Spot, excess, highest, is_on, lowest, spot_at }
+import ./rib { Chord, Rib }
 import ./wood { Side, Spar }
 
 // A percentage of a chord, each with three decimals, is a whole number of these parts.

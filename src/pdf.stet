@@ -1,6 +1,7 @@
 // Writes just enough of PDF for line drawings with labels. Lengths come in as micrometers, and are
 // written as exact millimeters, with y going up the page.
-import ./rib { Millimeters, Spot }
+import ./geometry { Spot }
+import ./units { Millimeters }
 
 // PDF's unit is 1/72 of an inch. This is the only scale in a document.
 const points_per_millimeter = 72.0 / 25.4

@@ -20,9 +20,3 @@ test "a symmetric rib is as thick as its section says" {
 }
 
 expect enlarged(Point { x: 0.25, y: -0.1 }, 180.975, 0, :up, true) == Spot { x: 45_244, y: -18_098 }
-
-test "a place between two points is on the straight piece that joins them" {
-  line = [(0, 0), (0, 4), (3, 14), (6, -6), (9, 0)].map(((x, y)) => Spot { x, y })
-  expect [0, 1, 3, 4, 8].map(x => spot_at(line, x, :floor).y) == [4, 7, 14, 7, -2]
-  expect [0, 1, 3, 4, 8].map(x => spot_at(line, x, :ceiling).y) == [4, 8, 14, 8, -2]
-}

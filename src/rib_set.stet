@@ -1,7 +1,8 @@
 // A wing's ribs, which are numbered from 1. They all have the same section and take the same wood.
 import ./cutting { CutRib, Shortage }
-import ./rib { Chord, Millimeters, Rib }
+import ./rib { Chord, Rib }
 import ./section { Section }
+import ./units { Millimeters }
 import ./wood { Wood }
 
 pub type RibCount = Int where 2 <= it <= 50, "has to be from 2 to 50"

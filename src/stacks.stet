@@ -1,7 +1,7 @@
 // Shares out ribs among sheets. A stack is the ribs that lie one below another, with their noses in
 // line, on one sheet or on sheets that are joined. Lengths are in micrometers, and y goes up.
 import ./cutting { CutRib }
-import ./rib { Spot }
+import ./geometry { Spot }
 import ./sheets { Span, window_count, window_height, window_width }
 
 // From the lowest point of a rib to the highest of the next. Its label goes there.

@@ -1,6 +1,7 @@
 import ./complex { Complex }
+import ./geometry { highest, lowest }
 import ./joukowski { Circle }
-import ./rib { Chord, Rib, highest, lowest }
+import ./rib { Chord, Rib }
 import ./samples { sample_section }
 import ./section { Section }
 import ./wood { Wood }

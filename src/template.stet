@@ -1,9 +1,9 @@
 // Draws ribs at full size, on as many sheets as it takes.
 import ./cutting { CutRib }
 import ./figures
+import ./geometry { Spot }
 import ./labels
 import ./pdf { Drawing, Label, Part, Window }
-import ./rib { Spot }
 import ./search { Fit }
 import ./sheets { Paper, clearance, window_bottom, window_height, window_left, window_width }
 import ./stacks { Layout, Placed, Stack }

@@ -1,6 +1,7 @@
 // The strips and spars that a rib has to make room for. They're the same size on every rib.
 import ./figures { exact }
-import ./rib { Chord, Millimeters }
+import ./rib { Chord }
+import ./units { Millimeters }
 
 pub type WoodSize = Millimeters where 0 < it <= 100, "has to be above 0 and at most 100 millimeters"
 
