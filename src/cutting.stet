@@ -3,8 +3,9 @@
 import ./geometry { Spot, highest, is_on, lowest, spot_at }
 import ./notch { Notch, back_of, front_of, is_notch_for, parts_per_micrometer }
 import ./rib { Chord, Rib, spans }
+import ./section { Side }
 import ./sheets { Span }
-import ./wood { Side, Spar, Wood }
+import ./wood { Spar, Wood }
 
 const least_wood = 1_000
 

@@ -1,7 +1,8 @@
 // Where a spar's notch goes on a rib. Lengths are in micrometers, unless they say otherwise.
 import ./geometry { Spot, excess, highest, is_on, lowest, spot_at }
 import ./rib { Chord, Rib }
-import ./wood { Side, Spar }
+import ./section { Side }
+import ./wood { Spar }
 
 // A percentage of a chord, each with three decimals, is a whole number of these parts.
 pub const parts_per_micrometer = 100_000

@@ -19,4 +19,10 @@ test "a symmetric rib is as thick as its section says" {
   expect F64(2 * top).is_near(200_000.0 * section.shape().thickness, 1.0)
 }
 
-expect enlarged(Point { x: 0.25, y: -0.1 }, 180.975, 0, :up, true) == Spot { x: 45_244, y: -18_098 }
+expect enlarged(Point { x: 0.25, y: -0.1 }, 180.975) == Spot { x: 45_244, y: -18_098 }
+
+test "a point that's rounded apart goes to the micrometer on its own side" {
+  point = Point { x: 0.2504, y: 0.1004 }
+  expect enlarged(point, 1, outward_lean(:top, :front, bow: :top)) == Spot { x: 250, y: 101 }
+  expect enlarged(point, 1, outward_lean(:bottom, :front, bow: :top)) == Spot { x: 251, y: 100 }
+}

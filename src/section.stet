@@ -23,6 +23,12 @@ pub data Shape { thickness: F64, camber: F64 }
 // The chord runs along the x axis, from the nose at 0 to the trailing edge at 1.
 pub data Point { x: F64, y: F64 } where 0.0 <= x <= 1.0 and -1.0 <= y <= 1.0
 
+// A section's two surfaces. `outward` is the sign of a step in y that leaves it on that side.
+pub table Side | outward: Int {
+  top          | 1
+  bottom       | -1
+}
+
 // The points run from the nose to the trailing edge, and never double back.
 pub type Surface {
   pub readonly points: List<Point>,
@@ -69,7 +75,8 @@ pub fn Section.of(circle: Circle, sampling: Sampling = :even) -> Section? {
   var lower = try Surface.of(nose + under + [one])
 
   // On a thin, curved plate, a straight piece can cut through the other surface. The true curves
-  // never cross, so nor do surfaces whose points are right above one another.
+  // never cross, so nor do surfaces whose points are right above one another. This holds at any
+  // size. Rounding to a rib's micrometers can cross them again, and `Rib.of` sees to that.
   if are_crossed(upper, lower) {
     (upper, lower) = (try upper.matched_to(lower, circle), try lower.matched_to(upper, circle))
   }
@@ -165,11 +172,12 @@ fn Surface.of(take starts: List<Complex>) -> Surface? {
 }
 
 fn are_crossed(upper: Surface, lower: Surface) -> Bool {
-  upper.passes_beyond(lower, -1.0) or lower.passes_beyond(upper, 1.0)
+  upper.passes_beyond(lower, :bottom) or lower.passes_beyond(upper, :top)
 }
 
-// Whether any of its points is above the other surface, or below it if `upward` is -1.
-fn Surface.passes_beyond(self, other: Surface, upward: F64) -> Bool {
+// Whether any of its points is outside the other surface, which is the section's `side`.
+fn Surface.passes_beyond(self, other: Surface, side: Side) -> Bool {
+  outward = F64(side.outward)
   var after = 1
   for point in @points {
     while other.points[after].x < point.x { after += 1 }
@@ -177,7 +185,7 @@ fn Surface.passes_beyond(self, other: Surface, upward: F64) -> Bool {
     right = other.points[after]
     run = right.x - left.x
     excess = (point.y - left.y) * run - (right.y - left.y) * (point.x - left.x)
-    if upward * excess > touch * run { return true }
+    if outward * excess > touch * run { return true }
   }
 
   false

@@ -1,13 +1,13 @@
 // The strips and spars that a rib has to make room for. They're the same size on every rib.
 import ./figures { exact }
 import ./rib { Chord }
+import ./section { Side }
 import ./units { Millimeters }
 
 pub type WoodSize = Millimeters where 0 < it <= 100, "has to be above 0 and at most 100 millimeters"
 
 type Thousandths = Decimal(3)
 pub type Percent = Thousandths where 0 <= it <= 100
-pub type Side = top | bottom
 
 // Its center is a percentage of each rib's whole chord.
 pub data Spar { side: Side, center: Percent, width: WoodSize, depth: WoodSize }
