@@ -10,41 +10,78 @@ fn saved(path: Str) -> Text { read_file(path) else panic("there's no such file")
 const not_close = "No circle gives a close enough shape.\nThe nearest wing section found"
 const caution = "ideal flow, which leaves out drag and stall"
 
-test "a usual section's report" with scenarios {
-  expected = """
-    Wing section, with a chord of 180 mm
+const small_print = """
+  Lift is the total of the surface pressure. It's only shown where its coefficient is
+  within 0.0005 of the one from circulation.
 
+  These figures are for ideal flow, which leaves out drag and stall. A real wing has
+  drag and lifts less than this, more so if it's small and slow or has short wings.
+  It also stalls, often at about 10 degrees, where this table just keeps rising.
+  """
+
+// The parts in which one report differs from another, as far as the end of its small print.
+data ExpectedReport {
+  heading: Text = "Wing section",
+  chord: Text,
+  sizes: Text,
+  circle: Text,
+  conditions: Text = "10 m/s, at sea level",
+  lift_rows: List<Text>,
+}
+
+fn ExpectedReport.text(self) -> Text {
+  """
+    {@heading}, with a chord of {@chord} mm
+
+    {@sizes}
+
+    It's mapped from the circle with center {@circle}.
+    Every point mapped back to within 0.000001 of where it started on that circle.
+
+    Ideal lift at {@conditions}
+
+    Angle (degrees)  Lift coefficient  Newtons per meter of span
+    {@lift_rows.join("\n")}
+
+    {small_print}
+
+    """
+}
+
+// The report, then any table of ribs, and then the line that says what was saved.
+fn ExpectedReport.and_saved(self, template: Str, rib_rows: [Text] = []) -> Text {
+  table = if rib_rows.is_empty() { "" } else { "{rib_heading}\n{rib_rows.join("\n")}\n\n" }
+  "{@text()}\n{table}The template is in {template} paper. Print it at actual size.\n"
+}
+
+const rib_heading = "Rib  Chord (mm)  Thickness (mm)  Nose (mm)  Tail (mm)"
+const on_one_sheet = "rib.pdf, on 1 sheet of A4"
+
+// For -t 12 -c 4 --chord 180.
+const usual_report = ExpectedReport {
+  chord: "180",
+  sizes: """
                Asked for   Found  On the rib
     Thickness     12.00%  12.00%    21.60 mm
     Camber         4.00%   4.00%     7.20 mm
+    """,
+  circle: "(-0.10146, 0.08964) and radius 1.10510",
+  lift_rows: [
+    "             -4             0.069                       0.76",
+    "             -2             0.309                       3.41",
+    "              0             0.549                       6.05",
+    "              2             0.788                       8.69",
+    "              4             1.026                      11.31",
+    "              6             1.263                      13.93",
+    "              8             1.499                      16.52",
+    "             10             1.732                      19.10",
+  ],
+}
 
-    It's mapped from the circle with center (-0.10146, 0.08964) and radius 1.10510.
-    Every point mapped back to within 0.000001 of where it started on that circle.
-
-    Ideal lift at 10 m/s, at sea level
-
-    Angle (degrees)  Lift coefficient  Newtons per meter of span
-                 -4             0.069                       0.76
-                 -2             0.309                       3.41
-                  0             0.549                       6.05
-                  2             0.788                       8.69
-                  4             1.026                      11.31
-                  6             1.263                      13.93
-                  8             1.499                      16.52
-                 10             1.732                      19.10
-
-    Lift is the total of the surface pressure. It's only shown where its coefficient is
-    within 0.0005 of the one from circulation.
-
-    These figures are for ideal flow, which leaves out drag and stall. A real wing has
-    drag and lifts less than this, more so if it's small and slow or has short wings.
-    It also stalls, often at about 10 degrees, where this table just keeps rising.
-
-    The template is in rib.pdf, on 1 sheet of A4 paper. Print it at actual size.
-
-    """
+test "a usual section's report" with scenarios {
   with_tool(() => {
-    expect run_command("-t 12 -c 4 --chord 180") == CommandResult { stdout: expected }
+    expect run_command("-t 12 -c 4 --chord 180")
+      == CommandResult { stdout: usual_report.and_saved(on_one_sheet) }
     expect saved("rib.pdf").contains("\n180.000 0.000 l\n")
   })
 }
@@ -322,7 +359,6 @@ test "whatever fails, there's the old template or the new one, and never a part"
   })
 }
 
-const rib_heading = "Rib  Chord (mm)  Thickness (mm)  Nose (mm)  Tail (mm)"
 const end_of_caution = "where this table just keeps rising.\n"
 
 test "cut ends add a table of their heights, and change nothing else in the report" with scenarios {
@@ -363,45 +399,31 @@ test "exit code 1 comes before 6, and 6 before 4, and an accepted shape has to f
   })
 }
 
-const symmetric_report = """
-  Wing section, with a chord of 200 mm
-
-             Asked for   Found  On the rib
-  Thickness     10.00%  10.00%    20.00 mm
-  Camber         0.00%   0.00%     0.00 mm
-
-  It's mapped from the circle with center (-0.08354, 0.00000) and radius 1.08354.
-  Every point mapped back to within 0.000001 of where it started on that circle.
-
-  Ideal lift at 10 m/s, at sea level
-
-  Angle (degrees)  Lift coefficient  Newtons per meter of span
-                4             0.472                       5.78
-
-  {small_print}
-
-  """
+const symmetric_report = ExpectedReport {
+  chord: "200",
+  sizes: """
+               Asked for   Found  On the rib
+    Thickness     10.00%  10.00%    20.00 mm
+    Camber         0.00%   0.00%     0.00 mm
+    """,
+  circle: "(-0.08354, 0.00000) and radius 1.08354",
+  lift_rows: ["              4             0.472                       5.78"],
+}
 
 test "two spars that are 1 mm apart are drawn, and two that are nearer aren't" with scenarios {
   start = "-t 10 -c 0 --chord 200 --trailing-edge 20 --spar top,25,5,3 -a 4"
-  ending = """
-    {rib_heading}
-      1         200            20.0        0.0        1.9
-
-    The template is in rib.pdf, on 1 sheet of A4 paper. Print it at actual size.
-
-    """
+  rib_rows: List<Text> = ["  1         200            20.0        0.0        1.9"]
   with_tool(() => {
     expect run_command("{start} --spar top,28,5.002,3") == CommandResult {
       exit_code: 6,
-      stdout: symmetric_report,
+      stdout: symmetric_report.text(),
       stderr: "wing: rib 1, with a chord of 200 mm, would have less than 1 mm of wood between the "
         + "notches for --spar top,25,5,3 and --spar top,28,5.002,3. No template was written.\n",
     }
 
     expect read_file("rib.pdf") is none
     expect run_command("{start} --spar top,28,5,3")
-      == CommandResult { stdout: "{symmetric_report}\n{ending}" }
+      == CommandResult { stdout: symmetric_report.and_saved(on_one_sheet, rib_rows) }
   })
 }
 
@@ -425,174 +447,129 @@ test "a malformed spar is refused, with an example" with scenarios {
   })
 }
 
-const small_print = """
-  Lift is the total of the surface pressure. It's only shown where its coefficient is
-  within 0.0005 of the one from circulation.
-
-  These figures are for ideal flow, which leaves out drag and stall. A real wing has
-  drag and lifts less than this, more so if it's small and slow or has short wings.
-  It also stalls, often at about 10 degrees, where this table just keeps rising.
-  """
-
 test "a tapered set's report" with scenarios {
-  expected = """
-    Wing section, with a chord of 180 mm
+  expected = ExpectedReport {
+    ..usual_report,
+    conditions: "10 m/s, at sea level, for the mean chord of 150 mm",
+    lift_rows: [
+      "              0             0.549                       5.04",
+      "              4             1.026                       9.43",
+    ],
+  }
 
-               Asked for   Found  On the rib
-    Thickness     12.00%  12.00%    21.60 mm
-    Camber         4.00%   4.00%     7.20 mm
-
-    It's mapped from the circle with center (-0.10146, 0.08964) and radius 1.10510.
-    Every point mapped back to within 0.000001 of where it started on that circle.
-
-    Ideal lift at 10 m/s, at sea level, for the mean chord of 150 mm
-
-    Angle (degrees)  Lift coefficient  Newtons per meter of span
-                  0             0.549                       5.04
-                  4             1.026                       9.43
-
-    {small_print}
-
-    Rib  Chord (mm)  Thickness (mm)  Nose (mm)  Tail (mm)
-      1         180            21.6        0.0        0.0
-      2         150            18.0        0.0        0.0
-      3         120            14.4        0.0        0.0
-
-    The template is in rib.pdf, on 1 sheet of A4 paper. Print it at actual size.
-
-    """
+  rib_rows: List<Text> = [
+    "  1         180            21.6        0.0        0.0",
+    "  2         150            18.0        0.0        0.0",
+    "  3         120            14.4        0.0        0.0",
+  ]
   arguments = "-t 12 -c 4 --chord 180 --tip-chord 120 --ribs 3 -a 0 -a 4"
   with_tool(() => {
-    expect run_command(arguments) == CommandResult { stdout: expected }
+    expect run_command(arguments)
+      == CommandResult { stdout: expected.and_saved(on_one_sheet, rib_rows) }
     expect saved("rib.pdf").count(" mm chord) Tj") == 3
   })
 }
 
 test "a set with strips and spars" with scenarios {
-  expected = """
-    Wing section, with a chord of 225 mm
+  expected = ExpectedReport {
+    ..usual_report,
+    chord: "225",
+    sizes: """
+                 Asked for   Found  On the rib
+      Thickness     12.00%  12.00%    27.00 mm
+      Camber         4.00%   4.00%     9.00 mm
+      """,
+    conditions: "8 m/s, at sea level, for the mean chord of 180 mm",
+    lift_rows: [
+      "              0             0.549                       3.87",
+      "              4             1.026                       7.24",
+    ],
+  }
 
-               Asked for   Found  On the rib
-    Thickness     12.00%  12.00%    27.00 mm
-    Camber         4.00%   4.00%     9.00 mm
-
-    It's mapped from the circle with center (-0.10146, 0.08964) and radius 1.10510.
-    Every point mapped back to within 0.000001 of where it started on that circle.
-
-    Ideal lift at 8 m/s, at sea level, for the mean chord of 180 mm
-
-    Angle (degrees)  Lift coefficient  Newtons per meter of span
-                  0             0.549                       3.87
-                  4             1.026                       7.24
-
-    {small_print}
-
-    Rib  Chord (mm)  Thickness (mm)  Nose (mm)  Tail (mm)
-      1         225            27.0       13.0        2.8
-      2         210            25.2       12.6        2.9
-      3         195            23.4       12.1        3.0
-      4         180            21.6       11.5        3.1
-      5         165            19.8       11.0        3.2
-      6         150            18.0       10.4        3.3
-      7         135            16.2        9.8        3.5
-
-    The template is in panel.pdf, on 2 sheets of Letter paper. Print it at actual size.
-
-    """
+  rib_rows: List<Text> = [
+    "  1         225            27.0       13.0        2.8",
+    "  2         210            25.2       12.6        2.9",
+    "  3         195            23.4       12.1        3.0",
+    "  4         180            21.6       11.5        3.1",
+    "  5         165            19.8       11.0        3.2",
+    "  6         150            18.0       10.4        3.3",
+    "  7         135            16.2        9.8        3.5",
+  ]
   arguments = "-t 12 -c 4 --chord 225 --tip-chord 135 --ribs 7 --leading-edge 6 --trailing-edge 24 "
     + "--spar top,25,5,3 --spar bottom,25,5,3 -a 0 -a 4 --speed 8 --paper letter -o panel.pdf"
   with_tool(() => {
-    expect run_command(arguments) == CommandResult { stdout: expected }
+    expect run_command(arguments)
+      == CommandResult { stdout: expected.and_saved("panel.pdf, on 2 sheets of Letter", rib_rows) }
     expect saved("panel.pdf").count(" mm chord) Tj") == 7
   })
 }
 
 test "a tip may be larger, and half a micrometer rounds up" with scenarios {
-  expected = """
-    Wing section, with a chord of 100 mm
+  expected = ExpectedReport {
+    chord: "100",
+    sizes: """
+                 Asked for   Found  On the rib
+      Thickness     10.00%  10.00%    10.00 mm
+      Camber         2.00%   2.00%     2.00 mm
+      """,
+    circle: "(-0.08342, 0.04386) and radius 1.08431",
+    conditions: "10 m/s, at sea level, for the mean chord of 125.001 mm",
+    lift_rows: ["              4             0.742                       5.68"],
+  }
 
-               Asked for   Found  On the rib
-    Thickness     10.00%  10.00%    10.00 mm
-    Camber         2.00%   2.00%     2.00 mm
-
-    It's mapped from the circle with center (-0.08342, 0.04386) and radius 1.08431.
-    Every point mapped back to within 0.000001 of where it started on that circle.
-
-    Ideal lift at 10 m/s, at sea level, for the mean chord of 125.001 mm
-
-    Angle (degrees)  Lift coefficient  Newtons per meter of span
-                  4             0.742                       5.68
-
-    {small_print}
-
-    Rib  Chord (mm)  Thickness (mm)  Nose (mm)  Tail (mm)
-      1         100            10.0        0.0        0.0
-      2     125.001            12.5        0.0        0.0
-      3     150.001            15.0        0.0        0.0
-
-    The template is in rib.pdf, on 1 sheet of A4 paper. Print it at actual size.
-
-    """
+  rib_rows: List<Text> = [
+    "  1         100            10.0        0.0        0.0",
+    "  2     125.001            12.5        0.0        0.0",
+    "  3     150.001            15.0        0.0        0.0",
+  ]
   arguments = "-t 10 -c 2 --chord 100 --tip-chord 150.001 --ribs 3 -a 4"
   with_tool(() => {
-    expect run_command(arguments) == CommandResult { stdout: expected }
+    expect run_command(arguments)
+      == CommandResult { stdout: expected.and_saved(on_one_sheet, rib_rows) }
     expect saved("rib.pdf").count(" mm chord) Tj") == 3
   })
 }
 
 test "a set is refused at the first rib that's too thin for its spars" with scenarios {
-  expected = """
-    Wing section, with a chord of 200 mm
+  expected = ExpectedReport {
+    chord: "200",
+    sizes: """
+                 Asked for  Found  On the rib
+      Thickness      9.00%  9.00%    18.00 mm
+      Camber         3.00%  3.00%     6.00 mm
+      """,
+    circle: "(-0.07432, 0.06509) and radius 1.07629",
+    conditions: "10 m/s, at sea level, for the mean chord of 140 mm",
+    lift_rows: ["              4             0.871                       7.47"],
+  }
 
-               Asked for  Found  On the rib
-    Thickness      9.00%  9.00%    18.00 mm
-    Camber         3.00%  3.00%     6.00 mm
-
-    It's mapped from the circle with center (-0.07432, 0.06509) and radius 1.07629.
-    Every point mapped back to within 0.000001 of where it started on that circle.
-
-    Ideal lift at 10 m/s, at sea level, for the mean chord of 140 mm
-
-    Angle (degrees)  Lift coefficient  Newtons per meter of span
-                  4             0.871                       7.47
-
-    {small_print}
-
-    """
   arguments =
     "-t 9 -c 3 --chord 200 --tip-chord 80 --ribs 5 " + "--spar top,30,5,5 --spar bottom,30,5,5 -a 4"
   with_tool(() => {
     outcome = run_command(arguments)
-    expect outcome.exit_code == 6 and outcome.stdout == expected
+    expect outcome.exit_code == 6 and outcome.stdout == expected.text()
     expect outcome.stderr.contains("rib 4")
     expect read_file("rib.pdf") is none
   })
 }
 
 test "an impossible shape is refused before its ribs are tried" with scenarios {
-  expected = """
-    No circle gives a close enough shape.
-    The nearest wing section found, with a chord of 100 mm
+  expected = ExpectedReport {
+    heading: not_close,
+    chord: "100",
+    sizes: """
+                 Asked for   Found  On the rib
+      Thickness     40.00%  37.27%    37.27 mm
+      Camber        60.00%  44.48%    44.48 mm
+      """,
+    circle: "(-0.05770, 1.15292) and radius 1.56459",
+    lift_rows: ["              0             5.797                      35.51"],
+  }
 
-               Asked for   Found  On the rib
-    Thickness     40.00%  37.27%    37.27 mm
-    Camber        60.00%  44.48%    44.48 mm
-
-    It's mapped from the circle with center (-0.05770, 1.15292) and radius 1.56459.
-    Every point mapped back to within 0.000001 of where it started on that circle.
-
-    Ideal lift at 10 m/s, at sea level
-
-    Angle (degrees)  Lift coefficient  Newtons per meter of span
-                  0             5.797                      35.51
-
-    {small_print}
-
-    """
   arguments = "-t 40 -c 60 --chord 100 -a 0 --ribs 3 --spar top,25,5,90"
   with_tool(() => {
     outcome = run_command(arguments)
-    expect outcome.exit_code == 1 and outcome.stdout == expected
+    expect outcome.exit_code == 1 and outcome.stdout == expected.text()
     expect outcome.stderr.contains("--accept-nearest")
     expect read_file("rib.pdf") is none
   })
