@@ -1,14 +1,13 @@
 // These tests run the real main, and the real C library, on a simulated machine.
 import math { pi }
-import server/scenarios { CommandResult, check_all_or_nothing, read_file, run_command, write_file }
-import ./complex { Libm }
+import server/scenarios { CommandResult, read_file, run_command, write_file }
 
-fn with_tool(scene: fn()) { scenarios.run(main, autostart: false, scene) }
+pub fn with_tool(scene: fn()) { scenarios.run(main, autostart: false, scene) }
 
-fn saved(path: Str) -> Text { read_file(path) else panic("there's no such file") }
+pub fn saved(path: Str) -> Text { read_file(path) else panic("there's no such file") }
 
-const not_close = "No circle gives a close enough shape.\nThe nearest wing section found"
-const caution = "ideal flow, which leaves out drag and stall"
+pub const not_close = "No circle gives a close enough shape.\nThe nearest wing section found"
+pub const caution = "ideal flow, which leaves out drag and stall"
 
 const small_print = """
   Lift is the total of the surface pressure. It's only shown where its coefficient is
@@ -20,7 +19,7 @@ const small_print = """
   """
 
 // The parts in which one report differs from another, as far as the end of its small print.
-data ExpectedReport {
+pub data ExpectedReport {
   heading: Text = "Wing section",
   chord: Text,
   sizes: Text,
@@ -29,7 +28,7 @@ data ExpectedReport {
   lift_rows: List<Text>,
 }
 
-fn ExpectedReport.text(self) -> Text {
+pub fn ExpectedReport.text(self) -> Text {
   """
     {@heading}, with a chord of {@chord} mm
 
@@ -49,16 +48,16 @@ fn ExpectedReport.text(self) -> Text {
 }
 
 // The report, then any table of ribs, and then the line that says what was saved.
-fn ExpectedReport.and_saved(self, template: Str, rib_rows: [Text] = []) -> Text {
+pub fn ExpectedReport.and_saved(self, template: Str, rib_rows: [Text] = []) -> Text {
   table = if rib_rows.is_empty() { "" } else { "{rib_heading}\n{rib_rows.join("\n")}\n\n" }
   "{@text()}\n{table}The template is in {template} paper. Print it at actual size.\n"
 }
 
-const rib_heading = "Rib  Chord (mm)  Thickness (mm)  Nose (mm)  Tail (mm)"
-const on_one_sheet = "rib.pdf, on 1 sheet of A4"
+pub const rib_heading = "Rib  Chord (mm)  Thickness (mm)  Nose (mm)  Tail (mm)"
+pub const on_one_sheet = "rib.pdf, on 1 sheet of A4"
 
 // For -t 12 -c 4 --chord 180.
-const usual_report = ExpectedReport {
+pub const usual_report = ExpectedReport {
   chord: "180",
   sizes: """
                Asked for   Found  On the rib
@@ -78,135 +77,27 @@ const usual_report = ExpectedReport {
   ],
 }
 
-test "a usual section's report" with scenarios {
-  with_tool(() => {
-    expect run_command("-t 12 -c 4 --chord 180")
-      == CommandResult { stdout: usual_report.and_saved(on_one_sheet) }
-    expect saved("rib.pdf").contains("\n180.000 0.000 l\n")
-  })
-}
-
 // The cells of the lift table's line for an angle.
-fn lift_row(output: Str, angle: Str) -> Text {
+pub fn lift_row(output: Str, angle: Str) -> Text {
   line = output.lines().first_where(each_line => each_line.trim().starts_with("{angle}  "))
     else panic("the table has no such angle")
   line.words().list().join(" ")
 }
 
-test "twice the speed gives four times the lift, at the angles that were asked for" with scenarios {
-  with_tool(() => {
-    output = run_command("-t 12 -c 4 --chord 180 --speed 20 -a 4 -a -4.5").stdout
-    expect lift_row(output, "4") == "4 1.026 45.26"
-    expect lift_row(output, "-4.5") == "-4.5 0.009 0.39"
-  })
-}
+pub type Permille = Int where 0 <= it <= 300
 
-type Permille = Int where 0 <= it <= 300
-type SignedPermille = Int where -600 <= it <= 600  // Past about 500, no circle gives the camber.
-type SomeAngles = List<Degrees> where 1 <= it.size <= 5
+// Past about 500, no circle gives the camber.
+pub type SignedPermille = Int where -600 <= it <= 600
 
 // The lift that circulation gives, by the textbook's formula and with no help from src/lift.stet.
-fn textbook_lift(found: Section, angle: Degrees) -> F64 {
+pub fn textbook_lift(found: Section, angle: Degrees) -> F64 {
   center = found.circle.center
   zero_lift = (-center.im).atan2(1.0 - center.re) - found.chord.im.atan2(found.chord.re)
   radius = center.im.hypot(1.0 - center.re)
   8.0 * pi * radius * (angle.to_radians() - zero_lift).sin() / found.chord.re.hypot(found.chord.im)
 }
 
-fn number(word: Str) -> F64 { word.to_float() else panic("that isn't a number") }
-
-fn check_report(
-  thickness: Permille,
-  camber: SignedPermille,
-  chord: Chord,
-  speed: Speed,
-  angles: [Degrees],
-) {
-  fit = search.nearest(Shape {
-    thickness: F64(thickness) / 10.0 / 100.0,
-    camber: F64(camber) / 10.0 / 100.0,
-  })
-
-  wing = Wing.of(fit.section)
-  output = run_command(
-    "-t {F64(thickness) / 10.0} -c {F64(camber) / 10.0} --chord {chord} --speed {speed} "
-      + angles.map(angle => "-a {angle}").join(" ")
-  ).stdout
-  expect output.contains(caution)
-
-  (_, some(rest)) = output.cut_text("Newtons per meter of span\n") else panic("there's no table")
-  rows = rest.cut_text("\n\n").0.lines()
-  expect rows.size == angles.size
-  for at, angle in angles {
-    [label, coefficient, newtons] = rows[at].words().list() else panic("a row has three cells")
-    expect number(label) == angle
-    if wing.lift_at(angle).coefficient() is none {
-      expect coefficient == "withheld" and newtons == "withheld"
-      continue
-    }
-
-    // Each figure may be off by the 0.0005 that's allowed, and by half of its last digit.
-    expected = textbook_lift(fit.section, angle)
-    force = 0.5 * 1.225 * speed * speed * F64(chord.units) / 1e6
-    expect number(coefficient).is_near(expected, 0.0005 + 0.0005)
-    expect number(newtons).is_near(expected * force, 0.0005 * force + 0.005)
-  }
-}
-
-test "any report has the warning, and each angle's own lift or none" (
-  thickness: Permille,
-  camber: SignedPermille,
-  chord: Chord,
-  speed: Speed,
-  angles: SomeAngles,
-) with scenarios {
-  set_time_limit(120s)  // Each input is searched for twice.
-  with_tool(() => check_report(thickness, camber, chord, speed, angles))
-}
-
-test "angles may repeat and be out of order, with only some of them withheld" with scenarios {
-  with_tool(() => check_report(0, 40, 180, 10.0, [5.0, 0.0, -90.0, 0.0, 90.0, 1e-300, 5.0]))
-}
-
-test "a symmetric section has no lift when it's level" with scenarios {
-  with_tool(() => {
-    expect lift_row(run_command("-t 9 -c 0 --chord 100").stdout, "0") == "0 0.000 0.00"
-  })
-}
-
-test "lift is withheld at just the angles where the two figures disagree" with scenarios {
-  with_tool(() => {
-    outcome = run_command("-t 0 -c 4 --chord 180 -a 0 -a 5")
-    expect outcome.exit_code == 4
-    expect outcome.stderr == "wing: lift is withheld where pressure and circulation disagree\n"
-    expect lift_row(outcome.stdout, "0") == "0 0.503 5.54"
-    expect lift_row(outcome.stdout, "5") == "5 withheld withheld"
-    expect outcome.stdout.contains("Where it's withheld") and outcome.stdout.contains(caution)
-    expect read_file("rib.pdf") is not none
-  })
-}
-
-test "a deeply curved plate is drawn" with scenarios {
-  with_tool(() => {
-    expect run_command("-t 0 -c 35 --chord 200").stdout.starts_with("Wing section")
-    expect saved("rib.pdf").contains("thick with 35.00% camber) Tj")
-  })
-}
-
-test "an impossible shape is called so, and the nearest is offered" with scenarios {
-  with_tool(() => {
-    outcome = run_command("-t 40 -c 60 --chord 100")
-    expect outcome.exit_code == 1
-    expect outcome.stderr.starts_with(
-      "wing: no circle gives a section 40.00% thick with 60.00% camber."
-    )
-    expect outcome.stderr.contains("The nearest found is 37.27% thick with 44.48% camber.")
-    expect outcome.stdout.starts_with(not_close)
-    expect outcome.stdout.contains(caution)
-    expect outcome.stderr.ends_with("To draw that one, add --accept-nearest.\n")
-    expect read_file("rib.pdf") is none
-  })
-}
+pub fn number(word: Str) -> F64 { word.to_float() else panic("that isn't a number") }
 
 test "a number that's out of range is refused" with scenarios {
   (arguments, problem) = each(
@@ -275,87 +166,6 @@ test "a number that's out of range is refused" with scenarios {
   with_tool(() => {
     expect run_command(arguments)
       == CommandResult { exit_code: 2, stderr: "wing: {problem} (see --help)\n" }
-  })
-}
-
-test "the nearest shape is drawn for someone who accepts it" with scenarios {
-  with_tool(() => {
-    outcome = run_command("-t 40 -c 60 --chord 100 --accept-nearest")
-    expect outcome.exit_code == 0
-    expect outcome.stdout.starts_with(not_close)
-    expect saved("rib.pdf").contains("NOT the shape asked for")
-  })
-}
-
-test "a shape that's only just out of reach isn't drawn" with scenarios {
-  with_tool(() => {
-    expect run_command("-t 37.1 -c 44.6 --chord 100").exit_code == 1
-    expect read_file("rib.pdf") is none
-  })
-}
-
-// No circle gives either shape. The edge of those that do passes 37.132% thick with 44.505% camber.
-test "a shape is drawn up to 0.02% of the chord past what circles give, and no farther"
-    with scenarios {
-  with_tool(() => {
-    write_file("rib.pdf", "an older template")
-    outside = run_command("-t 37.153 -c 44.527 --chord 100 -a 0")
-    expect outside.exit_code == 1 and outside.stdout.starts_with(not_close)
-    expect saved("rib.pdf") == "an older template"
-
-    inside = run_command("-t 37.151 -c 44.524 --chord 100 -a 0")
-    expect inside.exit_code == 0 and inside.stdout.starts_with("Wing section")
-    expect saved("rib.pdf").contains("37.13% thick with 44.50% camber) Tj")
-  })
-}
-
-test "the file and the paper can be chosen" with scenarios {
-  with_tool(() => {
-    outcome = run_command("-t 9 -c 2 --chord 304.8 --paper letter -o root.pdf")
-    expect outcome.stdout.contains("The template is in root.pdf, on 2 sheets of Letter paper.")
-    expect saved("root.pdf").contains("/MediaBox [0 0 792.000 612.000]")
-    expect read_file("rib.pdf") is none
-  })
-}
-
-test "a template that can't be saved is reported" with scenarios {
-  with_tool(() => {
-    outcome = run_command("-t 9 -c 2 --chord 100 -o missing/rib.pdf")
-    expect outcome.exit_code == 3
-    expect outcome.stderr == "wing: \"missing/rib.pdf\": no such file or folder\n"
-    expect not outcome.stdout.contains("The template is in")
-  })
-}
-
-test "a point that strays stops the report and the template" with scenarios {
-  with_tool(() => {
-    Libm.csqrt.answer_next(List.filled(257, complex.one))
-    outcome = run_command("-t 9 -c 2 --chord 100")
-    expect outcome.exit_code == 5 and outcome.stdout == ""
-    expect read_file("rib.pdf") is none
-  })
-}
-
-test "so does one on the lower surface or in the pressure sum" with scenarios {
-  with_tool(() => {
-    expect run_command("-t 9 -c 2 --chord 100").exit_code == 0
-    var roots = Libm.csqrt.calls.map(call => call.result else panic("the call has returned"))
-    spoiled = each(1, 2)
-    roots[spoiled][101] += complex.one * 0.001
-    for answer in roots[..=spoiled] { Libm.csqrt.answer_next(answer) }
-
-    write_file("rib.pdf", "an older template")
-    outcome = run_command("-t 9 -c 2 --chord 100")
-    expect outcome.exit_code == 5 and outcome.stdout == ""
-    expect saved("rib.pdf") == "an older template"
-  })
-}
-
-test "whatever fails, there's the old template or the new one, and never a part" with scenarios {
-  set_time_limit(120s)  // The search runs again for each fault.
-  with_tool(() => {
-    write_file("rib.pdf", "an older template")
-    check_all_or_nothing("-t 9 -c 0 --chord 100 -a 0")
   })
 }
 
@@ -553,40 +363,11 @@ test "a set is refused at the first rib that's too thin for its spars" with scen
   })
 }
 
-test "an impossible shape is refused before its ribs are tried" with scenarios {
-  expected = ExpectedReport {
-    heading: not_close,
-    chord: "100",
-    sizes: """
-                 Asked for   Found  On the rib
-      Thickness     40.00%  37.27%    37.27 mm
-      Camber        60.00%  44.48%    44.48 mm
-      """,
-    circle: "(-0.05770, 1.15292) and radius 1.56459",
-    lift_rows: ["              0             5.797                      35.51"],
-  }
-
-  arguments = "-t 40 -c 60 --chord 100 -a 0 --ribs 3 --spar top,25,5,90"
-  with_tool(() => {
-    outcome = run_command(arguments)
-    expect outcome.exit_code == 1 and outcome.stdout == expected.text()
-    expect outcome.stderr.contains("--accept-nearest")
-    expect read_file("rib.pdf") is none
-  })
-}
-
 test "a set with one chord has no mean chord" with scenarios {
   with_tool(() => {
     output = run_command("-t 12 -c 4 --chord 180 --ribs 2 {each("", "--tip-chord 180.000")}").stdout
     expect output.contains("at sea level\n") and lift_row(output, "4") == "4 1.026 11.31"
     expect output.count("         180            21.6        0.0        0.0\n") == 2
-  })
-}
-
-test "every sheet of a set of the nearest shape has the warning" with scenarios {
-  with_tool(() => {
-    output = run_command("-t 40 -c 60 --chord 200 -a 0 --ribs 3 --accept-nearest").stdout
-    expect output.contains("on 3 sheets") and saved("rib.pdf").count("NOT the shape asked for") == 3
   })
 }
 
@@ -756,6 +537,7 @@ test "the lightest load and the heaviest both have an answer" with scenarios {
 
 // These are a real glider's, so that most of them have an angle.
 type ModelGrams = Int where 1 <= it <= 3_000
+
 type ModelSpan = Int where 500 <= it <= 4_000
 type ModelChord = Int where 80 <= it <= 400
 type ModelSpeed = F64 where 4.0 <= it <= 30.0
@@ -853,16 +635,6 @@ test "there's no angle below -10 degrees, and that's judged before rounding" wit
       "{weight} g on a span of {span} mm takes a lift coefficient of {coefficient}.",
       verdict,
     )
-  })
-}
-
-// The circle with center (-99, 48.5) gives 99.593% and 1.469%.
-test "an all but round shape that a circle gives is drawn" with scenarios {
-  shape = each("-t 99.59 -c 1.47", "-t 99.57 -c 1.54", "-t 99.6 -c 1.45")
-  with_tool(() => {
-    outcome = run_command("{shape} --chord 200")
-    expect outcome.exit_code == 0 and outcome.stdout.starts_with("Wing section")
-    expect read_file("rib.pdf") is not none
   })
 }
 
