@@ -10,10 +10,17 @@ pub fn saved(path: Str) -> Text { read_file(path) else panic("there's no such fi
 pub const not_close = "No circle gives a close enough shape.\nThe nearest wing section found"
 pub const caution = "ideal flow, which leaves out drag and stall"
 
-const small_print = """
+const about_lift = """
   Lift is the total of the surface pressure. It's only shown where its coefficient is
   within 0.0005 of the one from circulation.
+  """
 
+const about_withholding = """
+  Where it's withheld, the two disagree. A very thin section's nose is too sharp for
+  its pressure to be added up, so try a thicker one.
+  """
+
+const about_ideal_flow = """
   These figures are for ideal flow, which leaves out drag and stall. A real wing has
   drag and lifts less than this, more so if it's small and slow or has short wings.
   It also stalls, often at about 10 degrees, where this table just keeps rising.
@@ -27,9 +34,13 @@ pub data ExpectedReport {
   circle: Text,
   conditions: Text = "10 m/s, at sea level",
   lift_rows: List<Text>,
+  flight: Text? = none,
+  withholds: Bool = false,
 }
 
 pub fn ExpectedReport.text(self) -> Text {
+  flight = if @flight is some(lines) { "{lines}\n\n" } else { "" }
+  withholding = if @withholds { "\n{about_withholding}" } else { "" }
   """
     {@heading}, with a chord of {@chord} mm
 
@@ -43,7 +54,9 @@ pub fn ExpectedReport.text(self) -> Text {
     Angle (degrees)  Lift coefficient  Newtons per meter of span
     {@lift_rows.join("\n")}
 
-    {small_print}
+    {flight}{about_lift}{withholding}
+
+    {about_ideal_flow}
 
     """
 }
@@ -76,6 +89,22 @@ pub const usual_report = ExpectedReport {
     "              8             1.499                      16.52",
     "             10             1.732                      19.10",
   ],
+}
+
+// For -t 0 -c 4 --chord 180 -a 0 -a 5.
+pub const plate_report = ExpectedReport {
+  chord: "180",
+  sizes: """
+               Asked for  Found  On the rib
+    Thickness      0.00%  0.00%     0.00 mm
+    Camber         4.00%  4.00%     7.20 mm
+    """,
+  circle: "(-0.00001, 0.08000) and radius 1.00320",
+  lift_rows: [
+    "              0             0.503                       5.54",
+    "              5          withheld                   withheld",
+  ],
+  withholds: true,
 }
 
 // The cells of the lift table's line for an angle.

@@ -26,6 +26,25 @@ test "a thin, deeply curved plate's cut tail has its true height" with scenarios
   })
 }
 
+test "the longest such plate's report" with scenarios {
+  expected = ExpectedReport {
+    chord: "10000",
+    sizes: """
+                 Asked for   Found  On the rib
+      Thickness      0.10%   0.10%    10.00 mm
+      Camber        49.50%  49.50%  4950.00 mm
+      """,
+    circle: "(-0.00010, 0.99016) and radius 1.40734",
+    lift_rows: ["              0             6.221                    3810.38"],
+  }
+
+  rib_rows: List<Text> = ["  1       10000            10.0        0.0        0.1"]
+  with_tool(() => {
+    expect run_command("-t 0.1 -c 49.5 --chord 10000 --trailing-edge 3 -a 0")
+      == CommandResult { stdout: expected.and_saved("rib.pdf, on 1,584 sheets of A4", rib_rows) }
+  })
+}
+
 const end_of_caution = "where this table just keeps rising.\n"
 
 test "ends that leave under 1 mm are refused, and the older template stays" with scenarios {
@@ -77,6 +96,7 @@ test "the message says what doesn't fit" with scenarios {
   with_tool(() => {
     outcome = run_command("-t 10 -c 0 --chord 200 -a 4 --spar {spar}")
     expect outcome.exit_code == 6 and outcome.stderr.contains(place)
+    expect outcome.stdout == symmetric_report.text()
   })
 }
 

@@ -1,7 +1,10 @@
 // The angle that carries a glider.
 import server/scenarios { CommandResult, read_file, run_command, write_file }
 import /src/lift { Wing }
-import /src/main { Permille, SignedPermille, lift_row, number, saved, textbook_lift, with_tool }
+import /src/main {
+  ExpectedReport, Permille, SignedPermille, lift_row, number, on_one_sheet, plate_report, saved,
+  textbook_lift, with_tool,
+}
 import /src/search
 import /src/section { Section, Shape }
 
@@ -165,6 +168,13 @@ test "a glider that's far too heavy for a thin section is told so, with no error
 }
 
 test "an angle is withheld where its lift would be, though the table's rows agree" with scenarios {
+  expected = ExpectedReport {
+    ..plate_report,
+    lift_rows: [plate_report.lift_rows[0]],
+    flight: "Carrying 1178 g on a span of 1000 mm takes a lift coefficient of 1.048.\n"
+      + "The angle is withheld, as pressure and circulation disagree.",
+  }
+
   with_tool(() => {
     expect lift_row(run_command("-t 0 -c 4 --chord 180 -a 5").stdout, "5") == "5 withheld withheld"
 
@@ -172,11 +182,7 @@ test "an angle is withheld where its lift would be, though the table's rows agre
     outcome = run_command("-t 0 -c 4 --chord 180 -a 0 --weight 1178 --span 1000")
     expect outcome.exit_code == 4
     expect outcome.stderr == "wing: lift is withheld where pressure and circulation disagree\n"
-    expect lift_row(outcome.stdout, "0") == "0 0.503 5.54"
-    expect outcome.stdout.contains(
-      "of 1.048.\nThe angle is withheld, as pressure and circulation disagree.\n\nLift is"
-    )
-    expect outcome.stdout.contains("Where it's withheld")
+    expect outcome.stdout == expected.and_saved(on_one_sheet)
     expect read_file("rib.pdf") is not none
   })
 }

@@ -2,8 +2,8 @@
 import server/scenarios { CommandResult, read_file, run_command }
 import /src/lift { Degrees, Wing }
 import /src/main {
-  Permille, SignedPermille, caution, lift_row, number, on_one_sheet, saved, textbook_lift,
-  usual_report, with_tool,
+  Permille, SignedPermille, caution, lift_row, number, on_one_sheet, plate_report, saved,
+  textbook_lift, usual_report, with_tool,
 }
 import /src/report { Speed }
 import /src/rib { Chord }
@@ -37,9 +37,7 @@ test "lift is withheld at just the angles where the two figures disagree" with s
     outcome = run_command("-t 0 -c 4 --chord 180 -a 0 -a 5")
     expect outcome.exit_code == 4
     expect outcome.stderr == "wing: lift is withheld where pressure and circulation disagree\n"
-    expect lift_row(outcome.stdout, "0") == "0 0.503 5.54"
-    expect lift_row(outcome.stdout, "5") == "5 withheld withheld"
-    expect outcome.stdout.contains("Where it's withheld") and outcome.stdout.contains(caution)
+    expect outcome.stdout == plate_report.and_saved(on_one_sheet)
     expect read_file("rib.pdf") is not none
   })
 }

@@ -1,6 +1,6 @@
 // Shapes at the edge of those that circles give, and past it.
-import server/scenarios { read_file, run_command, write_file }
-import /src/main { ExpectedReport, caution, not_close, saved, with_tool }
+import server/scenarios { CommandResult, read_file, run_command, write_file }
+import /src/main { ExpectedReport, caution, not_close, on_one_sheet, saved, with_tool }
 
 test "a deeply curved plate is drawn" with scenarios {
   with_tool(() => {
@@ -16,6 +16,24 @@ test "an all but round shape that a circle gives is drawn" with scenarios {
     outcome = run_command("{shape} --chord 200")
     expect outcome.exit_code == 0 and outcome.stdout.starts_with("Wing section")
     expect read_file("rib.pdf") is not none
+  })
+}
+
+test "an all but round shape's report" with scenarios {
+  expected = ExpectedReport {
+    chord: "200",
+    sizes: """
+                 Asked for   Found  On the rib
+      Thickness     99.59%  99.59%   199.18 mm
+      Camber         1.47%   1.47%     2.94 mm
+      """,
+    circle: "(-98.62182, 48.27953) and radius 110.70420",
+    lift_rows: ["              3             0.704                       8.63"],
+  }
+
+  with_tool(() => {
+    expect run_command("-t 99.59 -c 1.47 --chord 200 -a 3")
+      == CommandResult { stdout: expected.and_saved("rib.pdf, on 2 sheets of A4") }
   })
 }
 
@@ -56,23 +74,24 @@ test "an impossible shape is called so, and the nearest is offered" with scenari
   })
 }
 
-test "an impossible shape is refused before its ribs are tried" with scenarios {
-  expected = ExpectedReport {
-    heading: not_close,
-    chord: "100",
-    sizes: """
-                 Asked for   Found  On the rib
-      Thickness     40.00%  37.27%    37.27 mm
-      Camber        60.00%  44.48%    44.48 mm
-      """,
-    circle: "(-0.05770, 1.15292) and radius 1.56459",
-    lift_rows: ["              0             5.797                      35.51"],
-  }
+// For -t 40 -c 60 --chord 100 -a 0.
+const nearest_report = ExpectedReport {
+  heading: not_close,
+  chord: "100",
+  sizes: """
+               Asked for   Found  On the rib
+    Thickness     40.00%  37.27%    37.27 mm
+    Camber        60.00%  44.48%    44.48 mm
+    """,
+  circle: "(-0.05770, 1.15292) and radius 1.56459",
+  lift_rows: ["              0             5.797                      35.51"],
+}
 
+test "an impossible shape is refused before its ribs are tried" with scenarios {
   arguments = "-t 40 -c 60 --chord 100 -a 0 --ribs 3 --spar top,25,5,90"
   with_tool(() => {
     outcome = run_command(arguments)
-    expect outcome.exit_code == 1 and outcome.stdout == expected.text()
+    expect outcome.exit_code == 1 and outcome.stdout == nearest_report.text()
     expect outcome.stderr.contains("--accept-nearest")
     expect read_file("rib.pdf") is none
   })
@@ -84,6 +103,8 @@ test "the nearest shape is drawn for someone who accepts it" with scenarios {
     expect outcome.exit_code == 0
     expect outcome.stdout.starts_with(not_close)
     expect saved("rib.pdf").contains("NOT the shape asked for")
+    expect run_command("-t 40 -c 60 --chord 100 -a 0 --accept-nearest")
+      == CommandResult { stdout: nearest_report.and_saved(on_one_sheet) }
   })
 }
 
