@@ -1,6 +1,4 @@
-import ./complex { Complex }
-import ./joukowski { Circle }
-import ./samples { sample_rib, spar }
+import ./samples { circle_of, sample_rib, spar }
 import ./section { Section }
 import ./units { Millimeters }
 import ./wood { WoodSize }
@@ -168,9 +166,8 @@ type PowerOfTen = F64 where -5.0 <= it <= 3.0
 type Bearing = F64 where -0.9 <= it <= 0.9
 
 fn check_uncrossed(power: PowerOfTen, bearing: Bearing, is_fine: Bool, chord: Chord, wood: Wood) {
-  left = F64(10).pow(power)
-  circle = Circle { center: Complex { re: -left, im: (1.0 + left) * bearing.tan() } }
-  section = Section.of(circle, if is_fine { :fine_ends } else { :even }) else return
+  section =
+    Section.of(circle_of(power, bearing), if is_fine { :fine_ends } else { :even }) else return
   cut = CutRib.of(Rib.of(section, chord), wood) catch :between_ends { return }
   expect deepest_crossing(cut.outline, wood.trailing_edge is not none) <= 2.0
 

@@ -1,11 +1,10 @@
 import ./complex { Libm }
+import ./samples { section_at }
 
 type Left = F64 where 0.002 <= it <= 1.0
 type Up = F64 where -0.6 <= it <= 0.6
 
-fn wing_at(re: F64, im: F64) -> Wing {
-  Wing.of(Section.of(Circle { center: Complex { re, im } }) else panic("this circle gives a wing"))
-}
+fn wing_at(re: F64, im: F64) -> Wing { Wing.of(section_at(re, im)) }
 
 fn reported(wing: Wing, angle: Degrees) -> F64 {
   wing.lift_at(angle).coefficient() else panic("the lift was withheld")

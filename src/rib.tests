@@ -1,20 +1,14 @@
-import ./complex { Complex }
-import ./joukowski { Circle }
-
-fn sample_section() -> Section {
-  Section.of(Circle { center: Complex { re: -0.1, im: 0.1 } })
-    else panic("this circle gives a wing")
-}
+import ./samples { section_at }
 
 test "a rib is as long as its chord" (chord: Chord) {
-  rib = Rib.of(sample_section(), chord)
+  rib = Rib.of(section_at(-0.1, 0.1), chord)
   along = (rib.upper + rib.lower).map(spot => spot.x)
   expect along.min() == 0
   expect along.max() == chord.units
 }
 
 test "a symmetric rib is as thick as its section says" {
-  section = Section.of(Circle { center: Complex { re: -0.1, im: 0.0 } }) else panic("it's a wing")
+  section = section_at(-0.1, 0.0)
   top = Rib.of(section, 200).upper.map(spot => spot.y).max() else panic("a rib has points")
   expect F64(2 * top).is_near(200_000.0 * section.shape().thickness, 1.0)
 }

@@ -5,11 +5,20 @@ import ./rib { Chord, Rib }
 import ./section { Section }
 import ./wood { Spar }
 
-// It's about 12% thick, with 4% of camber.
-pub fn sample_section() -> Section {
-  Section.of(Circle { center: Complex { re: -0.10146, im: 0.08964 } })
-    else panic("this circle gives a wing")
+// Its center is 10 to that power left of the origin. `bearing` is the angle, in radians, at which
+// the center lies above w = 1. Each test has its own range of both.
+pub fn circle_of(power: F64, bearing: F64) -> Circle {
+  left = F64(10).pow(power)
+  Circle { center: Complex { re: -left, im: (1.0 + left) * bearing.tan() } }
 }
+
+// Takes the center of its circle.
+pub fn section_at(re: F64, im: F64) -> Section {
+  Section.of(Circle { center: Complex { re, im } }) else panic("this circle gives a wing")
+}
+
+// It's about 12% thick, with 4% of camber.
+pub fn sample_section() -> Section { section_at(-0.10146, 0.08964) }
 
 pub fn sample_rib(chord: Chord) -> Rib { Rib.of(sample_section(), chord) }
 

@@ -2,6 +2,7 @@ import math { tau }
 import ./complex
 import ./joukowski
 import ./lift { Wing }
+import ./samples { circle_of }
 
 type GliderThickness = F64 where 0.0 <= it <= 0.3
 type GliderCamber = F64 where -0.2 <= it <= 0.2
@@ -38,9 +39,7 @@ type PowerOfTen = F64 where -5.0 <= it <= 6.0
 type Bearing = F64 where -1.57 <= it <= 1.57
 
 fn check_circle_is_found(power: PowerOfTen, bearing: Bearing) {
-  left = F64(10).pow(power)
-  center = Complex { re: -left, im: (1.0 + left) * bearing.tan() }
-  section = Section.of(Circle { center }) else return
+  section = Section.of(circle_of(power, bearing)) else return
   expect nearest(section.shape()).is_close()
 }
 
@@ -130,8 +129,7 @@ test "a close enough shape is found all along the edge" (thickness: Thickness, b
 
 // Measures the curve itself, at so many points that the way a section is sampled plays no part.
 // Returns none if it hooks back.
-fn true_shape(left: F64, bearing: F64) -> Shape? {
-  circle = Circle { center: Complex { re: -left, im: (1.0 + left) * bearing.tan() } }
+fn true_shape(circle: Circle) -> Shape? {
   chord = (try Section.of(circle)).chord
   outline = circle.points_at(List.filled_by(40_001, at => tau * F64(at) / 40_000.0))
     .map(w => (joukowski.to_wing(w) - complex.two) / chord)
@@ -155,14 +153,13 @@ fn true_shape(left: F64, bearing: F64) -> Shape? {
 
 // Sampling matters most where the outline is all but upright, just before it hooks back.
 fn check_true_curve_is_found(power: F64, share_of_edge: F64) {
-  left = F64(10).pow(power)
   var edge = 0.0
   for halvings in 0..12 {
     step = F64(0.8).ldexp(-halvings)
-    if true_shape(left, edge + step) is not none { edge += step }
+    if true_shape(circle_of(power, edge + step)) is not none { edge += step }
   }
 
-  wanted = true_shape(left, edge * share_of_edge) else panic("it's short of the edge")
+  wanted = true_shape(circle_of(power, edge * share_of_edge)) else panic("it's short of the edge")
   expect nearest(wanted).is_close()
 }
 

@@ -1,11 +1,8 @@
 import ./complex { Libm }
+import ./samples { section_at }
 
 type Left = F64 where 0.00001 <= it <= 1.0
 type Up = F64 where -0.6 <= it <= 0.6
-
-fn section_at(re: F64, im: F64) -> Section {
-  Section.of(Circle { center: Complex { re, im } }) else panic("this circle gives a wing")
-}
 
 test "a thin symmetric section has the textbook's chord and thickness" {
   section = section_at(-0.001, 0.0)

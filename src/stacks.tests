@@ -1,15 +1,11 @@
-import ./complex { Complex }
 import ./geometry { highest, lowest }
-import ./joukowski { Circle }
 import ./rib { Chord, Rib }
-import ./samples { sample_section }
+import ./samples { sample_section, section_at }
 import ./section { Section }
 import ./wood { Wood }
 
 // It's about 92% thick, so that a rib can be too tall for a sheet without being too long.
-fn round_section() -> Section {
-  Section.of(Circle { center: Complex { re: -5.0, im: 0.0 } }) else panic("it's a wing")
-}
+fn round_section() -> Section { section_at(-5.0, 0.0) }
 
 fn stacks_of(section: Section, chords: [Chord]) -> List<Stack> {
   stack_up(chords.map(chord => CutRib.of(Rib.of(section, chord), Wood {})))

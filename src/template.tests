@@ -1,9 +1,7 @@
-import ./complex { Complex }
-import ./joukowski { Circle }
 import ./rib { Chord, Rib }
 import ./rib_set
+import ./samples { circle_of, spar }
 import ./section { Section, Shape }
-import ./samples { spar }
 import ./wood { Wood }
 
 fn usual_fit() -> Fit { search.nearest(Shape { thickness: 0.12, camber: 0.04 }) }
@@ -174,9 +172,7 @@ type SetChord = Chord where it <= 600
 type FewRibs = Int where 2 <= it <= 5
 
 fn check_set(power: PowerOfTen, bearing: Bearing, chords: [Chord], wood: Wood) {
-  left = F64(10).pow(power)
-  circle = Circle { center: Complex { re: -left, im: (1.0 + left) * bearing.tan() } }
-  section = Section.of(circle) else return
+  section = Section.of(circle_of(power, bearing)) else return
   ribs = rib_set.cut_all(section, chords, wood) catch _ { return }
   check_labels(ribs)
 }
