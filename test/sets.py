@@ -1,5 +1,6 @@
 #!/usr/bin/env python3
-"""Checks the built program's sets of ribs against a plain model of the ticket's rules.
+"""Checks the built program's sets of ribs: their chords, cuts and wood against a plain model of the
+rules in README.md and NOTES.md, and how they lie on their sheets.
 
 The model starts from the section's outline in a plain template, which templates.py measures. It
 works in exact fractions, and shares no code with the program.
@@ -10,6 +11,7 @@ import random
 import re
 import subprocess
 from fractions import Fraction
+from typing import NamedTuple
 
 from printer import PAPERS, is_inside, read_objects, run, sheets_of, stream_of
 
@@ -67,61 +69,122 @@ def model(rib, chord, nose, tail, spars):
     return [complex(x, y) for x, y in line]
 
 
-def box(points):
-    xs, ys = [p.real for p in points], [p.imag for p in points]
-    return complex(min(xs), min(ys)), complex(max(xs), max(ys))
+# From here on, a point is a complex number, in millimeters on the paper.
+class Label(NamedTuple):
+    text: str
+    low: complex  # These are opposite corners of the box round it.
+    high: complex
 
 
-def joined_ribs(path, paper):
-    """Joins the sheets that have one title, and returns each rib's label and line to cut."""
+class Rib(NamedTuple):
+    label: Label
+    cut: list  # the line to cut
+    points: list  # those of that line and of the dashed ends
+
+    def box(self):
+        xs, ys = [p.real for p in self.points], [p.imag for p in self.points]
+        return complex(min(xs), min(ys)), complex(max(xs), max(ys))
+
+    def size(self):
+        low, high = self.box()
+        return high - low
+
+
+class Sheet(NamedTuple):
+    """It has every rib of its figure, even those that its window doesn't show."""
+    title: str
+    window: tuple  # This and the figure's box are each two opposite corners.
+    figure_box: tuple
+    ribs: list
+
+
+def all_inside(points, box):
+    return all(is_inside(point, *box) for point in points)
+
+
+def read_labels(figure, shift):
+    assert "/Font" in figure
+    labels = []
+    for height, x, y, text in re.findall(r"(\S+) Tf (\S+) (\S+) Td \((.*)\) Tj", figure):
+        low = complex(float(x), float(y)) + shift
+        labels.append(Label(text, low, low + complex(0.6 * len(text), 1) * float(height)))
+    return labels
+
+
+def read_ribs(lines, labels):
+    """A rib's other lines come before its line to cut. Those with two points are guides."""
+    drawn, points = [], []
+    for gray, line in lines:
+        if len(line) > 2:
+            points += line
+        if gray == 0:
+            drawn.append((line, points))
+            points = []
+    assert len(labels) == len(drawn)
+    return [Rib(label, cut, points) for label, (cut, points) in zip(labels, drawn)]
+
+
+def read_sheets(path, paper):
     objects = read_objects(path)
     figures = [objects[int(n)] for n in re.findall(r"/Figure (\d+) 0 R", "".join(objects.values()))]
-    ribs = []
-    pages = zip(sheets_of(path, paper), figures)
-    for _, sheets in itertools.groupby(pages, lambda page: re.search(r"\(Wing rib.*", page[0][0])[0]):
-        seen, unsplit = set(), set()
-        for (content, lines), figure in sheets:
-            shown = [(gray, points) for gray, points, clip in lines if clip]
-            clip = lines[0][2]
-            assert all(is_inside(corner, 10 + 10j, complex(*PAPERS[paper]) - (10 + 10j)) for corner in clip)
-            shift = complex(*map(float, re.search(r"(\S+) (\S+) cm /Figure", content).groups()))
-            labels = [
-                (text, complex(float(x), float(y)) + shift, complex(0.6 * len(text), 1) * float(size))
-                for size, x, y, text in re.findall(r"(\S+) Tf (\S+) (\S+) Td \((.*)\) Tj", figure)
-            ]
-
-            # A rib's other lines come before its line to cut. Those with two points are guides.
-            drawn, cuts = [[]], []
-            for gray, points in shown:
-                drawn[-1] += points if len(points) > 2 else []
-                if gray == 0:
-                    cuts.append(points)
-                    drawn.append([])
-            drawn.pop()
-            for at, points in enumerate(drawn):
-                seen |= {(at, n) for n, point in enumerate(points) if is_inside(point, *clip)}
-                _, corner, size = labels[at]
-                if all(is_inside(point, *clip) for point in (corner, corner + size)):
-                    seen.add((at, "label"))
-                    if all(is_inside(point, *clip) for point in points):
-                        unsplit.add(at)
-
-        assert len(seen) == sum(len(points) + 1 for points in drawn), "something is on no sheet"
-        assert len(labels) == len(cuts) and "/Font" in figure
+    for (content, lines), figure in zip(sheets_of(path, paper), figures):
+        title = re.search(r"\(Wing rib.*", content)[0]
+        [window] = {clip for _, _, clip in lines if clip}
+        shift = complex(*map(float, re.search(r"(\S+) (\S+) cm /Figure", content).groups()))
         reach = float(re.search(r"/BBox \[\S+ \S+ (\S+)", figure)[1]) * (1 + 1j)
-        boxes = [box(points) for points in drawn]
-        for at, (low, high) in enumerate(boxes):
-            text, corner, size = labels[at]
-            assert all(is_inside(p - shift, -reach, reach) for p in (low, high, corner, corner + size))
-            assert at in unsplit or (high - low).real > 235 or (high - low).imag > 145
-            over_label = [p for p in drawn[at] if corner.real <= p.real <= corner.real + size.real]
-            assert all(corner.imag + size.imag < p.imag for p in over_label)
-            if at + 1 < len(boxes):
-                next_top = boxes[at + 1][1].imag
-                assert 5 <= low.imag - next_top <= 12 and corner.imag - 1 > next_top
-            nose = min(drawn[at], key=lambda point: point.real)
-            ribs.append((text, (high - low).real, [point - nose.real for point in cuts[at]]))
-    return ribs
+        figure_lines = [(gray, points) for gray, points, clip in lines if clip]
+        ribs = read_ribs(figure_lines, read_labels(figure, shift))
+        yield Sheet(title, window, (shift - reach, shift + reach), ribs)
+
+
+def join_sheets(sheets):
+    """Yields each list of sheets that have one title."""
+    for _, joined in itertools.groupby(sheets, lambda sheet: sheet.title):
+        yield list(joined)
+
+
+def check_shown(joined, at):
+    """All of that rib is on the sheets, and its label whole on one. So is the rib, if it would fit."""
+    seen, has_label, is_unsplit = set(), False, False
+    for sheet in joined:
+        rib = sheet.ribs[at]
+        seen |= {n for n, point in enumerate(rib.points) if is_inside(point, *sheet.window)}
+        if all_inside([rib.label.low, rib.label.high], sheet.window):
+            has_label = True
+            is_unsplit |= all_inside(rib.points, sheet.window)
+    assert len(seen) == len(rib.points) and has_label, "something is on no sheet"
+    assert is_unsplit or rib.size().real > 235 or rib.size().imag > 145
+
+
+def check_figure(sheet):
+    """The ribs are inside the figure's box and 5 to 12 mm apart, with each label under its rib."""
+    for rib in sheet.ribs:
+        label = rib.label
+        assert all_inside([*rib.box(), label.low, label.high], sheet.figure_box)
+        over_label = [p for p in rib.points if label.low.real <= p.real <= label.high.real]
+        assert all(label.high.imag < p.imag for p in over_label)
+    for rib, next_rib in zip(sheet.ribs, sheet.ribs[1:]):
+        (low, _), (_, next_high) = rib.box(), next_rib.box()
+        assert 5 <= low.imag - next_high.imag <= 12 and rib.label.low.imag - 1 > next_high.imag
+
+
+def check_sheets(joined, paper):
+    printable = (10 + 10j, complex(*PAPERS[paper]) - (10 + 10j))
+    assert all(all_inside(sheet.window, printable) for sheet in joined)
+    last = joined[-1]  # They all have the same figure.
+    check_figure(last)
+    for at in range(len(last.ribs)):
+        check_shown(joined, at)
+
+
+def check_rib(rib, number, chord, expected, arguments):
+    """The rib has its label and its chord, and is cut along the model's line."""
+    assert rib.label.text == f"Rib {number}: {float(chord):.7g} mm chord", (arguments, rib.label)
+    assert abs(rib.size().real - chord) < 1e-4 and abs(rib.cut[0] - rib.cut[-1]) < 1e-9, arguments
+    low, _ = rib.box()
+    nose = complex(low.real, (rib.cut[0] - expected[0]).imag)
+    assert len(rib.cut) == len(expected), arguments
+    assert all(abs(a - nose - b) < SLACK for a, b in zip(rib.cut, expected)), arguments
 
 
 def check_set(shape, root, tip, count, nose=0, tail=0, spars=(), paper="a4"):
@@ -145,14 +208,13 @@ def check_set(shape, root, tip, count, nose=0, tail=0, spars=(), paper="a4"):
         return False
 
     run(arguments)
-    ribs = joined_ribs("set.pdf", paper)
+    ribs = []
+    for joined in join_sheets(read_sheets("set.pdf", paper)):
+        check_sheets(joined, paper)
+        ribs += joined[-1].ribs
     assert len(ribs) == count, arguments
-    for at, (label, length, cut) in enumerate(ribs):
-        assert label == f"Rib {at + 1}: {float(chords[at]):.7g} mm chord", (arguments, label)
-        assert abs(length - chords[at]) < 1e-4 and abs(cut[0] - cut[-1]) < 1e-9, arguments
-        level = (cut[0] - expected[at][0]).imag * 1j
-        assert len(cut) == len(expected[at]), arguments
-        assert all(abs(a - level - b) < SLACK for a, b in zip(cut, expected[at])), arguments
+    for at, rib in enumerate(ribs):
+        check_rib(rib, at + 1, chords[at], expected[at], arguments)
     return True
 
 
