@@ -1,6 +1,6 @@
 // Finds a place for a rib's label where it can't be taken for another rib's. Lengths are in
 // micrometers, and y goes up.
-import ./geometry { Spot }
+import ./geometry { Area, Spot }
 import ./sheets { clearance, window_width }
 import ./stacks { Layout, Placed, Stack }
 
@@ -17,8 +17,6 @@ const room_beside = 500
 
 // A label that's farther than this from its rib doesn't look as if it belongs to it.
 const farthest = 2_000
-
-data Area { left: Int, right: Int, low: Int, high: Int }
 
 // All that a label could cover, given the start of its baseline.
 fn box_at(at: Spot, text: Str) -> Area {
@@ -58,9 +56,7 @@ pub fn place(text: Str, placed: Placed, stack: Stack) -> Spot {
       box = box_at(at, text)
       if not is_whole_on_sheet(box, spot.x, layout) { continue }
       own = stem_at(at).distance_to(underside, farthest) else continue
-      needed = times * own
-      is_plain = others.all(line => (box.distance_to(line, 4 * farthest) else needed) >= needed)
-      if is_plain { return at }
+      if others.all(line => box.is_clear_of(line, times * own)) { return at }
     }
   }
 
@@ -95,65 +91,3 @@ fn is_whole_on_sheet(box: Area, x: Int, layout: Layout) -> Bool {
     else panic("every part of a rib is on a sheet")
   box.right + room_beside <= left + window_width
 }
-
-// Returns none if the line is farther away than `reach`. The line runs from left to right.
-fn Area.distance_to(self, line: [Spot], reach: Int) -> F64? {
-  var least = F64.infinity()
-  for at in max(line.partition_point(spot => spot.x < @left - reach), 1)..line.size {
-    (from, to) = (line[at - 1], line[at])
-    if from.x > @right + reach { break }
-    if min(from.y, to.y) > @high + reach or max(from.y, to.y) < @low - reach { continue }
-    least = min(least, @distance_to_piece(from, to))
-  }
-
-  if least <= F64(reach) { least } else { none }
-}
-
-fn Area.distance_to_piece(self, from: Spot, to: Spot) -> F64 {
-  corners = [
-    Spot { x: @left, y: @low },
-    Spot { x: @right, y: @low },
-    Spot { x: @left, y: @high },
-    Spot { x: @right, y: @high },
-  ]
-
-  // The piece is clear of the area if it's all to one side of it, or has every corner on one side.
-  is_clear = to.x < @left
-    or from.x > @right
-    or max(from.y, to.y) < @low
-    or min(from.y, to.y) > @high
-    or corners.all(corner => turn(from, to, corner) > 0)
-    or corners.all(corner => turn(from, to, corner) < 0)
-  if not is_clear { return 0.0 }
-
-  var least = min(@distance_to_spot(from), @distance_to_spot(to))
-  for corner in corners { least = min(least, distance_between(corner, from, to)) }
-  least
-}
-
-fn Area.distance_to_spot(self, spot: Spot) -> F64 {
-  length_of(spot.x - spot.x.clamp(@left, @right), spot.y - spot.y.clamp(@low, @high))
-}
-
-// From a spot to the straight piece that joins two others.
-fn distance_between(spot: Spot, from: Spot, to: Spot) -> F64 {
-  (run, rise) = (to.x - from.x, to.y - from.y)
-  along = (spot.x - from.x) * run + (spot.y - from.y) * rise
-  if along <= 0 { return length_of(spot.x - from.x, spot.y - from.y) }
-  if along >= run * run + rise * rise { return length_of(spot.x - to.x, spot.y - to.y) }
-  F64(turn(from, to, spot).abs()) / length_of(run, rise)
-}
-
-// This is positive if the spot is to the left of the way from `from` to `to`.
-fn turn(from: Spot, to: Spot, spot: Spot) -> Int {
-  (to.x - from.x) * (spot.y - from.y) - (to.y - from.y) * (spot.x - from.x)
-}
-
-fn length_of(x: Int, y: Int) -> F64 { F64(x * x + y * y).sqrt() }
-
-const square = Area { left: 0, right: 10, low: 0, high: 10 }
-
-expect square.distance_to([Spot { x: -5, y: 5 }, Spot { x: 20, y: 6 }], 9) == 0.0
-expect square.distance_to([Spot { x: -5, y: 13 }, Spot { x: 20, y: 13 }], 9) == 3.0
-expect square.distance_to([Spot { x: 13, y: 14 }, Spot { x: 20, y: 20 }], 9) == 5.0
-expect square.distance_to([Spot { x: 13, y: 14 }, Spot { x: 20, y: 20 }], 4) is none
