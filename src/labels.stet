@@ -1,14 +1,28 @@
-// Finds a place for a rib's label where it can't be taken for another rib's. Lengths are in
-// micrometers, and y goes up.
+// A rib's label: what it says, how big it is, and where it goes so that it can't be taken for
+// another rib's. Lengths are in micrometers, and y goes up.
+import ./figures
 import ./geometry { Area, Spot }
+import ./pdf { Drawing }
+import ./rib { Chord }
 import ./sheets { clearance, window_width }
 import ./stacks { Layout, Placed, Stack }
 
-pub const height = 3_000
+const height = 3_000
 
 // No letter is wider than this, on average, or reaches farther below its baseline.
 const letter_width = 1_800
 const descent = 630
+
+// The least that a label covers is the stem of its first letter, an R. These are measured from the
+// start of the baseline, and the middle is to the nearest tenth of a millimeter.
+const stem_left = 270
+const stem_middle = 400
+const stem_right = 550
+const stem_height = 2_150
+
+// A label may start at its rib's tail, so a figure with labels leaves this much room behind its
+// ribs. It's more than any label's width.
+pub const room_behind = 60_000
 
 // A label's box keeps this far from its rib. Its letters are shorter than the box, so they're about
 // 1 mm below the rib, and over 2 mm above the next.
@@ -18,45 +32,55 @@ const room_beside = 500
 // A label that's farther than this from its rib doesn't look as if it belongs to it.
 const farthest = 2_000
 
+// The other ribs are this many times as far from a label as its own, if there's such a place.
+const best_ratio = 4.0
+const least_ratio = 2.0
+
+// On a small rib, many spots are all but in one place, so only one is tried in each step this long.
+const trial_step = 100
+
+pub fn draw(edit drawing: Drawing, placed: Placed, stack: Stack) {
+  text = wording(placed.number, placed.cut.whole.chord)
+  drawing.label(start_for(text, placed, stack), height, text)
+}
+
+fn wording(number: Int, chord: Chord) -> Text {
+  claim result.starts_with("R")  // The stem's measures depend on it.
+
+  "Rib {number}: {figures.length(chord)} chord"
+}
+
+fn most_width(text: Str) -> Int { letter_width * text.size }
+
 // All that a label could cover, given the start of its baseline.
 fn box_at(at: Spot, text: Str) -> Area {
-  Area {
-    left: at.x,
-    right: at.x + letter_width * text.size,
-    low: at.y - descent,
-    high: at.y + height,
-  }
+  Area { left: at.x, right: at.x + most_width(text), low: at.y - descent, high: at.y + height }
 }
 
-// The least that it covers, which is the stem of its first letter, an R.
 fn stem_at(at: Spot) -> Area {
-  Area { left: at.x + 270, right: at.x + 550, low: at.y, high: at.y + 2_150 }
+  Area { left: at.x + stem_left, right: at.x + stem_right, low: at.y, high: at.y + stem_height }
 }
-
-const stem_middle = 400
 
 // Returns where the label's baseline starts. That's just under the rib, at the first place from the
-// nose where the other ribs are four times as far, or failing that, twice. All the ribs count as
-// they are before they're cut.
-pub fn place(text: Str, placed: Placed, stack: Stack) -> Spot {
-  require text.starts_with("R")
-
+// nose that has the best ratio, or failing that, the least. Its own rib is measured from the stem
+// and the others from the box, so the lettering's true ratio is no less. All the ribs count as they
+// are before they're cut.
+fn start_for(text: Str, placed: Placed, stack: Stack) -> Spot {
   layout = stack.lay_out()
   underside = placed.moved(placed.cut.whole.lower)
   others = stack.ribs
     .filter(other => other.number != placed.number)
     .flat_map(other => [other.moved(other.cut.whole.upper), other.moved(other.cut.whole.lower)])
 
-  // On a small rib, many spots are all but in one place.
   var spots = copy underside
-  spots.dedup_by(spot => spot.x / 100)
-  for times in [4.0, 2.0] {
+  spots.dedup_by(spot => spot.x / trial_step)
+  for ratio in [best_ratio, least_ratio] {
     for spot in spots {
       at = hung_from(spot.x, text, placed, underside)
       box = box_at(at, text)
       if not is_whole_on_sheet(box, spot.x, layout) { continue }
       own = stem_at(at).distance_to(underside, farthest) else continue
-      if others.all(line => box.is_clear_of(line, times * own)) { return at }
+      if others.all(line => box.is_clear_of(line, ratio * own)) { return at }
     }
   }
 
@@ -73,9 +97,9 @@ fn hung_from(x: Int, text: Str, placed: Placed, underside: [Spot]) -> Spot {
     if from <= spot.x <= to { ceiling = min(ceiling, spot.y) }
   }
 
-  for side in [from, to] {
-    if 0 <= side < placed.cut.whole.chord.units {
-      ceiling = min(ceiling, geometry.spot_at(underside, side, :floor).y)
+  for end in [from, to] {
+    if 0 <= end < placed.cut.whole.chord.units {
+      ceiling = min(ceiling, geometry.spot_at(underside, end, :floor).y)
     }
   }
 

@@ -1,9 +1,8 @@
 import ./glider { Span, Weight }
-import ./section { Shape }
+import ./samples { usual_fit }
 
 fn report_for(chord: Chord, speed: Speed) -> Report {
-  fit = search.nearest(Shape { thickness: 0.12, camber: 0.04 })
-  Report { fit, chord, tip_chord: chord, speed, lifts: [] }
+  Report { fit: usual_fit(), chord, tip_chord: chord, speed, lifts: [] }
 }
 
 test "whatever is allowed, a glider's coefficient is a number that can be printed in full" (

@@ -2,7 +2,8 @@
 import ./complex { Complex }
 import ./joukowski { Circle }
 import ./rib { Chord, Rib }
-import ./section { Section }
+import ./search { Fit }
+import ./section { Section, Shape }
 import ./wood { Spar }
 
 // Its center is 10 to that power left of the origin. `bearing` is the angle, in radians, at which
@@ -19,6 +20,9 @@ pub fn section_at(re: F64, im: F64) -> Section {
 
 // It's about 12% thick, with 4% of camber.
 pub fn sample_section() -> Section { section_at(-0.10146, 0.08964) }
+
+// What the search finds for that shape.
+pub fn usual_fit() -> Fit { search.nearest(Shape { thickness: 0.12, camber: 0.04 }) }
 
 pub fn sample_rib(chord: Chord) -> Rib { Rib.of(sample_section(), chord) }
 

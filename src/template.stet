@@ -12,9 +12,6 @@ const ruler_length = 100_000
 const window_size = Spot { x: window_width, y: window_height }
 const window_corner = Spot { x: window_left, y: window_bottom }
 
-// A label may start at its rib's tail.
-const label_room = 60_000  // The longest is about 40 mm.
-
 pub data Template { file: Text, sheet_count: Int }
 
 pub fn draw(fit: Fit, ribs: [CutRib], has_labels: Bool, paper: Paper) -> Template {
@@ -60,7 +57,7 @@ pub fn draw(fit: Fit, ribs: [CutRib], has_labels: Bool, paper: Paper) -> Templat
 }
 
 fn part_for(stack: Stack, title: Str, has_labels: Bool) -> Part {
-  width = if has_labels { stack.length + label_room } else { stack.length }
+  width = if has_labels { stack.length + labels.room_behind } else { stack.length }
   Part {
     figure: figure(stack, has_labels),
     reach: max(width, max(stack.heights.high, -stack.heights.low)) + clearance,
@@ -142,7 +139,7 @@ fn figure(stack: Stack, has_labels: Bool) -> Drawing {
 
     draw_guides(edit drawing, placed)
     drawing.line(:cut, placed.moved(placed.cut.outline))
-    if has_labels { draw_label(edit drawing, placed, stack) }
+    if has_labels { labels.draw(edit drawing, placed, stack) }
   }
 
   drawing
@@ -160,11 +157,6 @@ fn draw_guides(edit drawing: Drawing, placed: Placed) {
   }
 
   for offcut in placed.cut.offcuts { drawing.line(:dashed, placed.moved(offcut)) }
-}
-
-fn draw_label(edit drawing: Drawing, placed: Placed, stack: Stack) {
-  text = "Rib {placed.number}: {figures.length(placed.cut.whole.chord)} chord"
-  drawing.label(labels.place(text, placed, stack), labels.height, text)
 }
 
 fn all_sheets(layout: Layout, title: Str) -> List<Drawing> {
