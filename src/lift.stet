@@ -153,23 +153,39 @@ pub fn Wing.angle_for(self, needed: F64) -> Attack {
     }
   }
 
+  // The two limits differ where pressure alone is past one. At 10 degrees, the angle is still
+  // looked for, and is given if the figures agree there. At -10, it's withheld.
   most = @lift_at(stall_angle)
-  if most.from_circulation < needed {
-    // Two figures that differ may still agree that the lift is too little.
-    is_sure = most.coefficient() is not none or most.from_pressure < needed
-    return if is_sure { :past_stall } else { :withheld }
+  match most.past_limit(figure => figure < needed) {
+    :both => return :past_stall
+    :circulation_alone => return :withheld
+    :pressure_alone | :neither => {}
   }
 
   least = @lift_at(-stall_angle)
-  is_too_much = least.from_circulation > needed
-  if least.coefficient() is none and is_too_much != (least.from_pressure > needed) {
-    return :withheld
+  match least.past_limit(figure => figure > needed) {
+    :both => return :past_negative_stall
+    :circulation_alone | :pressure_alone => return :withheld
+    :neither => {}
   }
 
-  if is_too_much { return :past_negative_stall }
-
-  found = @first_to_reach(needed, most)
+  found = @first_to_reach(needed, least, most)
   if found.coefficient() is none { :withheld } else { :at(found.angle) }
+}
+
+// Which of the two figures at a stall put a glider's angle past it.
+type PastLimit = both | circulation_alone | pressure_alone | neither
+
+// Figures that agree count as one, which is circulation's. Two that don't may still both be past.
+fn Lift.past_limit(self, is_past: fn(F64) -> Bool) -> PastLimit {
+  by_circulation = is_past(@from_circulation)
+  by_pressure = if @coefficient() is none { is_past(@from_pressure) } else { by_circulation }
+  match (by_circulation, by_pressure) {
+    (true, true) => :both
+    (true, false) => :circulation_alone
+    (false, true) => :pressure_alone
+    (false, false) => :neither
+  }
 }
 
 // The lift isn't too little. If it's too much, one within a millionth of a degree is too little.
@@ -184,29 +200,39 @@ spec fn just_reaches(found: Lift, needed: F64) -> Bool {
 
 // Bisects on the figure from circulation, which holds however sharp the nose is. It rises all the
 // way from one stall to the other, so it passes what's needed just once.
-fn Wing.first_to_reach(self, needed: F64, enough: Lift) -> Lift {
-  require enough.angle >= -stall_angle and not (enough.from_circulation < needed)
+fn Wing.first_to_reach(self, needed: F64, least: Lift, most: Lift) -> Lift {
+  proved require least.angle == -stall_angle and not (least.from_circulation > needed)
+  proved require most.angle == stall_angle and not (most.from_circulation < needed)
 
   claim before Wing.lift_at(wing, _) { identical(wing, self) }
-  claim -stall_angle <= result.angle <= enough.angle and just_reaches(result, needed)
-  claim identical(result, enough)
-    or any Wing.lift_at(_, _) returned found { identical(found, result) }
+  claim -stall_angle <= result.angle <= stall_angle and is_known(result, least, most)
 
-  var low = @lift_at(-stall_angle), high = enough
-  if low.from_circulation > needed { panic("the negative stall has been ruled out") }
-  if not (low.from_circulation < needed) { return low }
+  // `just_reaches` only counts the lifts that are worked out in this call, and `least` wasn't.
+  claim just_reaches(result, needed)
+    or (least.from_circulation < needed
+      and not (result.from_circulation < needed)
+      and (result.angle - least.angle).abs() <= 0.000001)
+
+  if not (least.from_circulation < needed) { return least }
+
+  var low = least, high = most
   while high.angle - low.angle > angle_precision {
-    invariant -stall_angle <= low.angle <= high.angle <= enough.angle
+    invariant -stall_angle <= low.angle <= high.angle <= stall_angle
     invariant low.from_circulation < needed and not (high.from_circulation < needed)
-    invariant any Wing.lift_at(_, _) returned found { identical(found, low) }
-    invariant identical(high, enough)
-      or any Wing.lift_at(_, _) returned found { identical(found, high) }
+    invariant is_known(low, least, most) and is_known(high, least, most)
 
     middle = @lift_at((low.angle + high.angle) / 2.0)
     if middle.from_circulation < needed { low = middle } else { high = middle }
   }
 
   high
+}
+
+// The lift is one of the two that were given, or has been worked out since.
+spec fn is_known(lift: Lift, least: Lift, most: Lift) -> Bool {
+  identical(lift, least)
+    or identical(lift, most)
+    or any Wing.lift_at(_, _) returned found { identical(found, lift) }
 }
 
 // The air's velocity far from the wing.

@@ -140,3 +140,16 @@ test "where they differ at -10 degrees, a stall takes both to be too much" {
   expect wing.angle_for((from_pressure + from_circulation) / 2.0) == :withheld
   expect wing.angle_for(min(from_pressure, from_circulation) - 0.001) == :past_negative_stall
 }
+
+test "figures that agree are past a limit together or not at all, and others each for itself" {
+  (from_pressure, from_circulation, expected) = each(
+    (1.0002, 0.9999, PastLimit.both),
+    (0.9999, 1.0002, PastLimit.neither),
+    (0.8, 0.9, PastLimit.both),
+    (1.1, 0.9, PastLimit.circulation_alone),
+    (0.9, 1.1, PastLimit.pressure_alone),
+    (1.2, 1.1, PastLimit.neither),
+  )
+  most = Lift { angle: 10.0, from_pressure, from_circulation }
+  expect most.past_limit(figure => figure < 1.0) == expected
+}
