@@ -10,8 +10,10 @@ pub const tolerance = 0.0002
 // The search goes well past the tolerance, so that a report shows the figures that were asked for.
 const as_good_as_exact = 1e-8
 
-// A miss this small gets a second look. It allows for a search that stalled at the edge of the
-// shapes that circles give, which has been seen to cost up to 0.09% of the chord.
+// A miss this small may be the search's own doing, so it gets a second look. Either the search
+// stopped at the edge of the shapes that circles give, a little way from a close enough one, which
+// has been seen to cost up to 0.09% of the chord. Or even sampling stepped over the place where a
+// steep outline's thickness or camber peaks, and so measured it short.
 const near_miss = 0.002
 
 // A circle's fatness is how far left its center is, as a share of the way from there to w = 1. It's
@@ -33,48 +35,55 @@ pub fn Fit.is_close(self) -> Bool {
     and (@found.camber - @wanted.camber).abs() <= tolerance
 }
 
-pub fn nearest(wanted: Shape) -> Fit {
-  claim identical(result.wanted, wanted)
-
-  fit = nearest_with(:even, wanted)
-  if not fit.is_near_miss() { return fit }
-
-  // A circle may give the shape after all, at a place that even sampling steps over.
-  finer = nearest_with(:fine_ends, wanted)
-  if finer.is_close() { finer } else { fit }
+fn Fit.of(wanted: Shape, take section: Section) -> Fit {
+  Fit { wanted, found: section.shape(), section }
 }
 
 fn Fit.is_near_miss(self) -> Bool { not @is_close() and distance(@found, @wanted) <= near_miss }
 
-fn nearest_with(sampling: Sampling, wanted: Shape) -> Fit {
+pub fn nearest(wanted: Shape) -> Fit {
   claim identical(result.wanted, wanted)
 
-  fit = fit_for(wanted, sampling, wanted)
-  if not fit.is_near_miss() { return fit }
+  fit = Fit.of(wanted, aim_at(wanted, :even))
+  if fit.is_near_miss() { second_look(wanted) else fit } else { fit }
+}
 
-  // The nearest shape misses by too much in one figure, but one that shares the miss between the
-  // two may still be close enough. Aiming at those is surer than creeping along the edge to them.
+// Tries the cure for each cause of a near miss, and then both. Returns a close enough fit or none.
+fn second_look(wanted: Shape) -> Fit? {
+  claim if result is some(fit) { identical(fit.wanted, wanted) }
+
+  if aim_around(wanted, :even) is some(fit) { return fit }
+
+  finer = Fit.of(wanted, aim_at(wanted, :fine_ends))
+  if finer.is_close() { return finer }
+  if finer.is_near_miss() { aim_around(wanted, :fine_ends) } else { none }
+}
+
+// The nearest shape misses by too much in one figure, but one that shares the miss between the two
+// may still be close enough. Aiming at those is surer than creeping along the edge to them.
+fn aim_around(wanted: Shape, sampling: Sampling) -> Fit? {
+  claim if result is some(fit) { identical(fit.wanted, wanted) }
+
   reach = tolerance - 2.0 * as_good_as_exact
   for thickness in [wanted.thickness - reach, wanted.thickness + reach] {
     for camber in [wanted.camber - reach, wanted.camber + reach] {
-      other = fit_for(Shape { thickness, camber }, sampling, wanted)
-      if other.is_close() { return other }
+      fit = Fit.of(wanted, aim_at(Shape { thickness, camber }, sampling))
+      if fit.is_close() { return fit }
     }
   }
 
-  fit
+  none
 }
 
-// Aims at the target, which may be a little off what's wanted.
-fn fit_for(target: Shape, sampling: Sampling, wanted: Shape) -> Fit {
+// One search, for the section that's nearest to the target.
+fn aim_at(target: Shape, sampling: Sampling) -> Section {
   best = simplex.minimize(first_guess(target), as_good_as_exact, place => {
     tried = Section.of(circle_at(place), sampling) else return F64.infinity()
     distance(tried.shape(), target)
   })
 
-  section = Section.of(circle_at(best), sampling)
+  Section.of(circle_at(best), sampling)
     else panic("the search starts at a section, and only improves")
-  Fit { wanted, found: section.shape(), section }
 }
 
 fn distance(a: Shape, b: Shape) -> F64 { (a.thickness - b.thickness).hypot(a.camber - b.camber) }
