@@ -1,10 +1,9 @@
 // Cuts a rib to take its wood, unless too little of the rib would be left. Lengths are in
 // micrometers.
-import ./geometry { Spot, highest, is_on, lowest, spot_at }
+import ./geometry { Interval, Spot, highest, is_on, lowest, spot_at }
 import ./notch { Notch, back_of, front_of, is_notch_for, parts_per_micrometer }
 import ./rib { Chord, Rib, spans }
 import ./section { Side }
-import ./sheets { Span }
 import ./wood { Spar, Wood }
 
 const least_wood = 1_000
@@ -28,7 +27,7 @@ pub type CutRib {
   // The line round each end that's cut off, from the top of its cut to the bottom.
   pub readonly offcuts: List<List<Spot>>,
   // From the lowest spot of all those lines to the highest.
-  pub readonly heights: Span,
+  pub readonly heights: Interval,
 }
   claim are_notches_for(@notches, @whole, @wood.spars) and keeps_wood(@whole, @wood, @notches)
   claim is_outline(@outline, @whole, @wood, @notches)
@@ -118,7 +117,7 @@ spec fn has_corners(line: [Spot], notch: Notch) -> Bool {
     and line.has(notch.back)
 }
 
-spec fn is_within(line: [Spot], chord: Chord, heights: Span) -> Bool {
+spec fn is_within(line: [Spot], chord: Chord, heights: Interval) -> Bool {
   every spot in line {
     0 <= spot.x <= chord.units and heights.low <= spot.y <= heights.high
   }
@@ -167,7 +166,7 @@ pub fn CutRib.of(take whole: Rib, take wood: Wood) -> CutRib {
   outline = outline_of(whole, wood, notches)
   offcuts = offcuts_of(whole, wood)
   drawn = outline + offcuts.flat_map(line => line)
-  heights = Span { low: lowest(drawn), high: highest(drawn) }
+  heights = Interval { low: lowest(drawn), high: highest(drawn) }
   CutRib { whole, wood, notches, outline, offcuts, heights }
 }
 

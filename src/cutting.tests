@@ -127,7 +127,7 @@ test "a top and a bottom notch may pass each other's floors, if they're 1 mm apa
 
 test "a rib's heights take in its offcuts, and leave out what a notch removes" {
   whole = sample_rib(200)
-  all = Span { low: lowest(whole.lower), high: highest(whole.upper) }
+  all = Interval { low: lowest(whole.lower), high: highest(whole.upper) }
   expect CutRib.of(whole, Wood { leading_edge: 100, trailing_edge: 90 }).heights == all
 
   // This notch takes off the peak, so its back corner is the highest that's left.

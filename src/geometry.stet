@@ -4,6 +4,11 @@
 // On a rib, x is behind the nose and y is above the chord.
 pub data Spot { x: Int, y: Int }
 
+// The places from `low` to `high`, along one axis.
+pub data Interval { low: Int, high: Int } where -100_000_000 <= low <= high <= 100_000_000
+
+pub fn Interval.size(self) -> Int { @high - @low }
+
 // Returns the place on a surface that's `x` behind the nose.
 pub fn spot_at(line: [Spot], x: Int, rounding: Round) -> Spot {
   claim result.x == x and is_on(line, result)

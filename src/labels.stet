@@ -5,7 +5,7 @@ import ./geometry { Area, Spot }
 import ./pdf { Drawing }
 import ./rib { Chord }
 import ./sheets { clearance, window_width }
-import ./stacks { Layout, Placed, Stack }
+import ./stacks { Layout, Stack, StackedRib }
 
 const height = 3_000
 
@@ -39,9 +39,9 @@ const least_ratio = 2.0
 // On a small rib, many spots are all but in one place, so only one is tried in each step this long.
 const trial_step = 100
 
-pub fn draw(edit drawing: Drawing, placed: Placed, stack: Stack) {
-  text = wording(placed.number, placed.cut.whole.chord)
-  drawing.label(start_for(text, placed, stack), height, text)
+pub fn draw(edit drawing: Drawing, stacked: StackedRib, stack: Stack) {
+  text = wording(stacked.number, stacked.cut.whole.chord)
+  drawing.label(start_for(text, stacked, stack), height, text)
 }
 
 fn wording(number: Int, chord: Chord) -> Text {
@@ -65,18 +65,18 @@ fn stem_at(at: Spot) -> Area {
 // nose that has the best ratio, or failing that, the least. Its own rib is measured from the stem
 // and the others from the box, so the lettering's true ratio is no less. All the ribs count as they
 // are before they're cut.
-fn start_for(text: Str, placed: Placed, stack: Stack) -> Spot {
+fn start_for(text: Str, stacked: StackedRib, stack: Stack) -> Spot {
   layout = stack.lay_out()
-  underside = placed.moved(placed.cut.whole.lower)
+  underside = stacked.moved(stacked.cut.whole.lower)
   others = stack.ribs
-    .filter(other => other.number != placed.number)
+    .filter(other => other.number != stacked.number)
     .flat_map(other => [other.moved(other.cut.whole.upper), other.moved(other.cut.whole.lower)])
 
   var spots = copy underside
   spots.dedup_by(spot => spot.x / trial_step)
   for ratio in [best_ratio, least_ratio] {
     for spot in spots {
-      at = hung_from(spot.x, text, placed, underside)
+      at = hung_from(spot.x, text, stacked, underside)
       box = box_at(at, text)
       if not is_whole_on_sheet(box, spot.x, layout) { continue }
       own = stem_at(at).distance_to(underside, farthest) else continue
@@ -88,23 +88,23 @@ fn start_for(text: Str, placed: Placed, stack: Stack) -> Spot {
 }
 
 // Puts the stem at `x`, as high as it can go with the label below both the rib and its chord line.
-fn hung_from(x: Int, text: Str, placed: Placed, underside: [Spot]) -> Spot {
+fn hung_from(x: Int, text: Str, stacked: StackedRib, underside: [Spot]) -> Spot {
   box = box_at(Spot { x: x - stem_middle, y: 0 }, text)
   from = box.left - room_beside
   to = box.right + room_beside
-  var ceiling = placed.level
+  var ceiling = stacked.level
   for spot in underside {
     if from <= spot.x <= to { ceiling = min(ceiling, spot.y) }
   }
 
   for end in [from, to] {
-    if 0 <= end < placed.cut.whole.chord.units {
+    if 0 <= end < stacked.cut.whole.chord.units {
       ceiling = min(ceiling, geometry.spot_at(underside, end, :floor).y)
     }
   }
 
   // Where a notch has taken the rib's lowest part, the next rib has moved up into that room.
-  ceiling = max(ceiling, placed.level + placed.cut.heights.low)
+  ceiling = max(ceiling, stacked.level + stacked.cut.heights.low)
   Spot { x: box.left, y: ceiling - room_above - height }
 }
 

@@ -62,13 +62,16 @@ fn check_labels(ribs: [CutRib]) {
     part = labeled_part(stack)
     expect part.figure.labels.size == stack.ribs.size
     for at, label in part.figure.labels {
-      distances = stack.ribs.map(placed => {
-        distance_to(label, placed.moved(placed.cut.whole.upper + placed.cut.whole.lower.reversed()))
+      distances = stack.ribs.map(stacked => {
+        distance_to(
+          label,
+          stacked.moved(stacked.cut.whole.upper + stacked.cut.whole.lower.reversed()),
+        )
       })
 
-      for other, placed in stack.ribs {
+      for other, stacked in stack.ribs {
         expect other == at or 2.0 * distances[at] <= distances[other]
-        expect distance_to(label, placed.moved(placed.cut.outline)) > 400.0
+        expect distance_to(label, stacked.moved(stacked.cut.outline)) > 400.0
       }
 
       Spot { x, y } = label.at

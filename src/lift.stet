@@ -35,9 +35,9 @@ pub fn Lift.coefficient(self) -> F64? {
 
 fn Lift.disagreement(self) -> F64 { (@from_pressure - @from_circulation).abs() }
 
-// A short piece of the outline. `span` goes along it counterclockwise, and `on_circle` is where its
+// A short piece of the outline. `step` goes along it counterclockwise, and `on_circle` is where its
 // middle maps back to.
-data Panel { span: Complex, on_circle: Complex }
+data Panel { step: Complex, on_circle: Complex }
 
 // A section that's cut into panels, all of whose points have made the round trip.
 pub type Wing { circle: Circle, chord: Complex, panels: List<Panel> }
@@ -68,7 +68,7 @@ fn panels_along(trip: RoundTrip) -> List<Panel> {
 
   List.filled_by(panel_count, at => {
     Panel {
-      span: trip.on_wing[2 * at + 2] - trip.on_wing[2 * at],
+      step: trip.on_wing[2 * at + 2] - trip.on_wing[2 * at],
       on_circle: trip.ends[2 * at + 1],
     }
   })
@@ -79,7 +79,7 @@ spec fn are_cut_from(panels: [Panel], trip: RoundTrip) -> Bool {
   panels.size == panel_count
     and trip.starts.size == 2 * panel_count + 1
     and every at, panel in panels {
-      identical(panel.span, trip.on_wing[2 * at + 2] - trip.on_wing[2 * at])
+      identical(panel.step, trip.on_wing[2 * at + 2] - trip.on_wing[2 * at])
         and identical(panel.on_circle, trip.ends[2 * at + 1])
     }
 }
@@ -256,8 +256,8 @@ fn Wing.pressure_force(self, stream: Complex) -> Complex {
     flow_round_circle = stream.conjugate() - doublet / (spoke * spoke) + vortex / spoke
     speed_squared = (flow_round_circle / joukowski.stretch(panel.on_circle)).abs_squared()
 
-    // Bernoulli's law gives the pressure. It pushes inward, which is to the left of the span.
-    force += complex.i * panel.span * (1.0 - speed_squared)
+    // Bernoulli's law gives the pressure. It pushes inward, which is to the left of the step.
+    force += complex.i * panel.step * (1.0 - speed_squared)
   }
 
   force / stream / @chord.abs()

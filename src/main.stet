@@ -183,7 +183,7 @@ fn no_close_shape(fit: Fit) -> Text {
 }
 
 fn does_not_fit(misfit: Misfit) -> Text {
-  place = match misfit.shortage {
+  whereabouts = match misfit.shortage {
     :between_ends => "between its two ends as cut"
     :ahead_of_notch(spar) => "between its nose and the notch for --spar {spar}"
     :behind_notch(spar) => "between its tail and the notch for --spar {spar}"
@@ -193,7 +193,7 @@ fn does_not_fit(misfit: Misfit) -> Text {
   }
 
   "rib {misfit.number}, with a chord of {figures.length(misfit.chord)}, would have less than 1 mm "
-    + "of wood {place}. No template was written."
+    + "of wood {whereabouts}. No template was written."
 }
 
 // Returns a line that says what was saved.
@@ -264,7 +264,7 @@ fn run(options: Options) -> u8 {
         if rib_set.cut_all failed _ {
           io.save never called and result == 6
         } else {
-          io.save returned _ and result == if findings.has_all_lift() { 0 } else { 4 }
+          io.save returned _ and result == if findings.withholds_nothing() { 0 } else { 4 }
         }
       } else {
         io.save never called and result == 1
@@ -291,7 +291,7 @@ fn run(options: Options) -> u8 {
 
   if not options.is_plain() { io.write_stdout("\n{findings.rib_table(ribs)}") }
   io.write_stdout("\n{save_template(findings.fit, ribs, options)}\n")
-  if not findings.has_all_lift() {
+  if not findings.withholds_nothing() {
     return complain(:lift_withheld, "lift is withheld where pressure and circulation disagree")
   }
 

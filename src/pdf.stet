@@ -49,13 +49,15 @@ fn Drawing.commands(self) -> Text {
   var commands = "1 j\n"
   for Window { from, at, size } in @windows {
     shift = Spot { x: at.x - from.x, y: at.y - from.y }
-    commands.add("q {place(at)} {place(size)} re W n 1 0 0 1 {place(shift)} cm /Figure Do Q\n")
+    commands.add(
+      "q {coordinates(at)} {coordinates(size)} re W n 1 0 0 1 {coordinates(shift)} cm /Figure Do Q\n"
+    )
   }
 
   for line in @lines {
     commands.add("{line.pen.settings}\n")
     for at, spot in line.spots {
-      commands.add("{place(spot)} {if at == 0 { "m" } else { "l" }}\n")
+      commands.add("{coordinates(spot)} {if at == 0 { "m" } else { "l" }}\n")
     }
 
     commands.add("S\n")
@@ -63,7 +65,7 @@ fn Drawing.commands(self) -> Text {
 
   for Label { at, height, text } in @labels {
     escaped = text.replace(`\`, `\\`).replace("(", `\(`).replace(")", `\)`)
-    commands.add("BT /Sans {millimeters(height)} Tf {place(at)} Td ({escaped}) Tj ET\n")
+    commands.add("BT /Sans {millimeters(height)} Tf {coordinates(at)} Td ({escaped}) Tj ET\n")
   }
 
   commands
@@ -101,7 +103,7 @@ pub fn document(page_size: Spot, parts: [Part]) -> Text {
 }
 
 fn form(figure: Drawing, reach: Int) -> Text {
-  bounds = "{place(Spot { x: -reach, y: -reach })} {place(Spot { x: reach, y: reach })}"
+  bounds = "{coordinates(Spot { x: -reach, y: -reach })} {coordinates(Spot { x: reach, y: reach })}"
   resources = "/Resources << {if figure.labels.is_empty() { "" } else { font }}>>"
   stream("/Type /XObject /Subtype /Form /BBox [{bounds}] {resources} ", figure.commands())
 }
@@ -122,7 +124,7 @@ fn stream(entries: Str, content: Str) -> Text {
   "<< {entries}/Length {content.size} >>\nstream\n{content}\nendstream"
 }
 
-fn place(spot: Spot) -> Text { "{millimeters(spot.x)} {millimeters(spot.y)}" }
+fn coordinates(spot: Spot) -> Text { "{millimeters(spot.x)} {millimeters(spot.y)}" }
 fn millimeters(micrometers: Int) -> Text { Millimeters.units(micrometers).text() }
 
 fn points(micrometers: Int) -> Text {

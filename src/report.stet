@@ -35,7 +35,8 @@ const caution = """
   It also stalls, often at about 10 degrees, where this table just keeps rising.
   """
 
-pub fn Report.has_all_lift(self) -> Bool {
+// That's neither a row of the table of lift nor the glider's angle.
+pub fn Report.withholds_nothing(self) -> Bool {
   claim if @flight is some(flight) and flight.attack is :withheld { not result }
 
   @lifts.all(each_lift => each_lift.coefficient() is not none)
@@ -121,7 +122,7 @@ fn Report.about_lift(self) -> Text {
     within {lift.tolerance} of the one from circulation.
 
     """
-  if not @has_all_lift() {
+  if not @withholds_nothing() {
     text += "Where it's withheld, the two disagree. A very thin section's nose is too sharp for\n"
     text += "its pressure to be added up, so try a thicker one.\n"
   }

@@ -2,7 +2,7 @@
 import ./complex { Complex }
 import ./joukowski { Circle }
 import ./section { Sampling, Section, Shape }
-import ./simplex { Place }
+import ./simplex { Guess }
 
 // How far the thickness and the camber may each be from what's wanted, as a fraction of the chord.
 pub const tolerance = 0.0002
@@ -77,8 +77,8 @@ fn aim_around(wanted: Shape, sampling: Sampling) -> Fit? {
 
 // One search, for the section that's nearest to the target.
 fn aim_at(target: Shape, sampling: Sampling) -> Section {
-  best = simplex.minimize(first_guess(target), as_good_as_exact, place => {
-    tried = Section.of(circle_at(place), sampling) else return F64.infinity()
+  best = simplex.minimize(first_guess(target), as_good_as_exact, guess => {
+    tried = Section.of(circle_at(guess), sampling) else return F64.infinity()
     distance(tried.shape(), target)
   })
 
@@ -90,15 +90,15 @@ fn distance(a: Shape, b: Shape) -> F64 { (a.thickness - b.thickness).hypot(a.cam
 
 // u swings the fatness between its bounds, so the search meets no wall there. v is the angle at
 // which the center lies above w = 1.
-fn circle_at(place: Place) -> Circle {
-  fatness = least_fatness + (most_fatness - least_fatness) * place.u.sin().powi(2)
+fn circle_at(guess: Guess) -> Circle {
+  fatness = least_fatness + (most_fatness - least_fatness) * guess.u.sin().powi(2)
   left = fatness / (1.0 - fatness)
-  Circle { center: Complex { re: -left, im: (1.0 + left) * place.v.tan() } }
+  Circle { center: Complex { re: -left, im: (1.0 + left) * guess.v.tan() } }
 }
 
 // Thin-wing theory's answer, held to the circles whose outlines are sure not to hook back.
-fn first_guess(wanted: Shape) -> Place {
-  Place {
+fn first_guess(wanted: Shape) -> Guess {
+  Guess {
     u: (wanted.thickness / 1.3).clamp(0.0, 0.7).sqrt().asin(),
     v: (2.0 * wanted.camber).atan().clamp(-0.7, 0.7),
   }

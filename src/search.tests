@@ -29,7 +29,7 @@ test "the thinnest and the thickest sections are found" {
 }
 
 test "a shape that some circle gives is never called impossible" (u: Swing, v: Angle) {
-  section = Section.of(circle_at(Place { u, v })) else return
+  section = Section.of(circle_at(Guess { u, v })) else return
   expect nearest(section.shape()).is_close()
 }
 
@@ -68,7 +68,7 @@ test "no circle on a grid is nearer to an impossible shape than the one offered"
   var shapes = List<Shape>()
   for u in 0..=40 {
     for v in -40..=40 {
-      circle = circle_at(Place { u: F64(u) * 1.57 / 40.0, v: F64(v) / 40.0 })
+      circle = circle_at(Guess { u: F64(u) * 1.57 / 40.0, v: F64(v) / 40.0 })
       if Section.of(circle) is some(section) { shapes.push(section.shape()) }
     }
   }

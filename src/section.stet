@@ -38,11 +38,11 @@ pub type Surface {
   claim @points.size >= 2
   claim @points[0] == Point { x: 0.0, y: 0.0 }
   claim @points[@points.size - 1] == Point { x: 1.0, y: 0.0 }
-  claim are_placed(@points, @starts.map(w => joukowski.to_wing(w)))
+  claim are_scaled_from(@points, @starts.map(w => joukowski.to_wing(w)))
 
 // The points are those of the wing's plane, turned and scaled so that the first is at 0 and the
 // last, which is the trailing edge, is at 1.
-spec fn are_placed(points: [Point], on_wing: [Complex]) -> Bool {
+spec fn are_scaled_from(points: [Point], on_wing: [Complex]) -> Bool {
   on_wing.size == points.size
     and points.size >= 2
     and on_wing[points.size - 1] == two
@@ -99,7 +99,7 @@ pub fn Section.confirm_round_trip(self) {
 // The surface's own points, which are the ones that get drawn, went round this circle and back.
 pub spec fn has_made_trip(surface: Surface, circle: Circle) -> Bool {
   any Circle.round_trip(used, _) returned trip {
-    identical(used, circle) and are_placed(surface.points, trip.on_wing)
+    identical(used, circle) and are_scaled_from(surface.points, trip.on_wing)
   }
 }
 
@@ -161,7 +161,7 @@ fn Surface.of(take starts: List<Complex>) -> Surface? {
   nose = joukowski.to_wing(starts[0])
   var points: List<Point> = [Point { x: 0.0, y: 0.0 }], last_x = 0.0
   for w in starts[1..starts.size - 1] {
-    Complex { re: x, im: y } = placed(w, nose)
+    Complex { re: x, im: y } = to_section(w, nose)
     if not (last_x < x < 1.0 and -1.0 <= y <= 1.0) { return none }
     points.push(Point { x, y })
     last_x = x
@@ -199,7 +199,7 @@ fn Surface.matched_to(self, other: Surface, circle: Circle) -> Surface? {
     var last_x = @points[at - 1].x
     while other.points[next].x < @points[at].x {
       w = start_between(@starts[at - 1], @starts[at], other.points[next].x, nose, circle)
-      x = placed(w, nose).re
+      x = to_section(w, nose).re
       if last_x < x < @points[at].x {
         starts.push(w)
         last_x = x
@@ -214,21 +214,21 @@ fn Surface.matched_to(self, other: Surface, circle: Circle) -> Surface? {
   Surface.of(starts + [one])
 }
 
-// Bisects an arc of the circle for the point that's placed at `x`, to a millionth of the arc.
+// Bisects an arc of the circle for the point that maps to `x`, to a millionth of the arc.
 fn start_between(from: Complex, to: Complex, x: F64, nose: Complex, circle: Circle) -> Complex {
   radius = circle.radius()
   var ahead = from, behind = to
   for _ in 0..20 {
     spoke = (ahead + behind) / 2.0 - circle.center
     middle = circle.center + spoke * (radius / spoke.abs())
-    if placed(middle, nose).re < x { ahead = middle } else { behind = middle }
+    if to_section(middle, nose).re < x { ahead = middle } else { behind = middle }
   }
 
   behind
 }
 
 // Where a point of the circle is on the section, given where the nose is in the wing's plane.
-fn placed(w: Complex, nose: Complex) -> Complex { (joukowski.to_wing(w) - nose) / (two - nose) }
+fn to_section(w: Complex, nose: Complex) -> Complex { (joukowski.to_wing(w) - nose) / (two - nose) }
 
 fn Surface.height_at(self, x: F64) -> F64 {
   after = max(@points.partition_point(point => point.x < x), 1)

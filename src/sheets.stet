@@ -1,5 +1,6 @@
 // Spreads a drawing over sheets of paper, so that it never has to be shrunk to fit. All lengths are
 // in micrometers, and y goes up the page.
+import ./geometry { Interval }
 
 // The sheets are sideways.
 pub table Paper | width: Int | height: Int | title: Str {
@@ -28,11 +29,6 @@ pub const overlap = 15_000
 // No line comes nearer than this to the edge of all the windows that show it.
 pub const clearance = 5_000
 
-// The places from `low` to `high`, along one axis.
-pub data Span { low: Int, high: Int } where -100_000_000 <= low <= high <= 100_000_000
-
-pub fn Span.size(self) -> Int { @high - @low }
-
 // How many windows it takes to show a length, along one axis.
 pub fn window_count(length: Int, window: Int) -> Int {
   max((length + 2 * clearance - overlap).ceil_div(window - overlap), 1)
@@ -43,24 +39,24 @@ pub fn room_for(length: Int, window: Int) -> Int {
   window_count(length, window) * (window - overlap) + overlap - 2 * clearance
 }
 
-// Returns where each window starts, along one axis, with the span in the middle of them.
-pub fn window_starts(span: Span, window: Int) -> List<Int> {
+// Returns where each window starts, along one axis, with the extent in the middle of them.
+pub fn window_starts(extent: Interval, window: Int) -> List<Int> {
   require 100_000 <= window <= 1_000_000
 
-  claim every at in span.low..=span.high {
+  claim every at in extent.low..=extent.high {
     any start in result { start + clearance <= at <= start + window - clearance }
   }
 
   claim every index in 1..result.size { result[index] == result[index - 1] + window - overlap }
 
   step = window - overlap
-  count = window_count(span.size(), window)
-  spare = room_for(span.size(), window) - span.size()
-  first = span.low - clearance - spare / 2
+  count = window_count(extent.size(), window)
+  spare = room_for(extent.size(), window) - extent.size()
+  first = extent.low - clearance - spare / 2
   starts = List.filled_by(count, index => first + index * step)
 
   // A place is shown by the last window that starts far enough before it.
-  prove every at in span.low..=span.high {
+  prove every at in extent.low..=extent.high {
     any start in starts { start + clearance <= at <= start + window - clearance }
   } by {
     spec index = min((at - first - clearance) / step, count - 1)
@@ -70,7 +66,7 @@ pub fn window_starts(span: Span, window: Int) -> List<Int> {
   starts
 }
 
-expect window_starts(Span { low: 0, high: 235_000 }, 245_000) == [-5_000]
-expect window_starts(Span { low: 0, high: 235_002 }, 245_000) == [-119_999, 110_001]
-expect window_starts(Span { low: 0, high: 0 }, 155_000) == [-77_500]
+expect window_starts(Interval { low: 0, high: 235_000 }, 245_000) == [-5_000]
+expect window_starts(Interval { low: 0, high: 235_002 }, 245_000) == [-119_999, 110_001]
+expect window_starts(Interval { low: 0, high: 0 }, 155_000) == [-77_500]
 expect room_for(1_000, 245_000) == 235_000 and room_for(235_001, 245_000) == 465_000

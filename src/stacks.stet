@@ -1,33 +1,33 @@
 // Shares out ribs among sheets. A stack is the ribs that lie one below another, with their noses in
 // line, on one sheet or on sheets that are joined. Lengths are in micrometers, and y goes up.
 import ./cutting { CutRib }
-import ./geometry { Spot }
-import ./sheets { Span, window_count, window_height, window_width }
+import ./geometry { Interval, Spot }
+import ./sheets { window_count, window_height, window_width }
 
 // From the lowest point of a rib to the highest of the next. Its label goes there.
 const gap = 6_000
 
 // `level` is the height of the rib's chord line in its stack.
-pub data Placed { number: Int, cut: CutRib, level: Int }
+pub data StackedRib { number: Int, cut: CutRib, level: Int }
 
 // Takes spots on the rib, and returns them in the stack.
-pub fn Placed.moved(self, line: [Spot]) -> List<Spot> {
+pub fn StackedRib.moved(self, line: [Spot]) -> List<Spot> {
   line.map(spot => Spot { x: spot.x, y: spot.y + @level })
 }
 
 pub type Stack {
-  pub readonly ribs: List<Placed>,
+  pub readonly ribs: List<StackedRib>,
   // These take in all of the ribs.
-  pub readonly heights: Span,
+  pub readonly heights: Interval,
   pub readonly length: Int,
   // The rows of sheets that its tallest rib needs.
   rows: Int,
 }
   claim @ribs.size >= 1 and @heights.low == @ribs[@ribs.size - 1].low()
-  claim every placed in @ribs {
-    placed.cut.whole.chord.units <= @length
-      and @heights.low <= placed.low()
-      and placed.high() <= @heights.high
+  claim every stacked in @ribs {
+    stacked.cut.whole.chord.units <= @length
+      and @heights.low <= stacked.low()
+      and stacked.high() <= @heights.high
   }
   claim every at in 1..@ribs.size { 5_000 <= @ribs[at - 1].low() - @ribs[at].high() <= 12_000 }
 
@@ -36,8 +36,8 @@ pub type Stack {
     every earlier in 0..later { @ribs[later].high() < @ribs[earlier].low() }
   }
 
-spec fn Placed.low(self) -> Int { @level + @cut.heights.low }
-spec fn Placed.high(self) -> Int { @level + @cut.heights.high }
+spec fn StackedRib.low(self) -> Int { @level + @cut.heights.low }
+spec fn StackedRib.high(self) -> Int { @level + @cut.heights.high }
 
 // The spot is in the box round the ribs, as are the straight pieces between their points.
 pub spec fn Stack.covers(self, spot: Spot) -> Bool {
@@ -61,15 +61,15 @@ pub fn stack_up(ribs: [CutRib]) -> List<Stack> {
   stacks
 }
 
-// Each rib is placed once, in order, with its own number.
-spec fn are_in_order(all: [Placed], ribs: [CutRib]) -> Bool {
+// Each rib is stacked once, in order, with its own number.
+spec fn are_in_order(all: [StackedRib], ribs: [CutRib]) -> Bool {
   all.size == ribs.size
-    and every at, placed in all { placed.number == at + 1 and placed.cut == ribs[at] }
+    and every at, stacked in all { stacked.number == at + 1 and stacked.cut == ribs[at] }
 }
 
 fn Stack.of(number: Int, cut: CutRib) -> Stack {
   Stack {
-    ribs: [Placed { number, cut, level: 0 }],
+    ribs: [StackedRib { number, cut, level: 0 }],
     heights: cut.heights,
     length: cut.whole.chord.units,
     rows: rows_for(cut.heights.size()),
@@ -84,8 +84,8 @@ fn Stack.has_room_for(self, cut: CutRib) -> Bool {
 
 fn Stack.add(edit self, number: Int, cut: CutRib) {
   level = @heights.low - gap - cut.heights.high
-  @ribs.push(Placed { number, cut, level })
-  @heights = Span { low: level + cut.heights.low, high: @heights.high }
+  @ribs.push(StackedRib { number, cut, level })
+  @heights = Interval { low: level + cut.heights.low, high: @heights.high }
   @length = max(@length, cut.whole.chord.units)
   @rows = max(@rows, rows_for(cut.heights.size()))
 }
@@ -104,7 +104,7 @@ pub fn Stack.lay_out(self) -> Layout {
   // whole on the first sheet even if a longer one needs more.
   width = if @ribs.size == 1 { @length } else { sheets.room_for(@length, window_width) }
   Layout {
-    lefts: sheets.window_starts(Span { low: 0, high: width }, window_width),
+    lefts: sheets.window_starts(Interval { low: 0, high: width }, window_width),
     bottoms: sheets.window_starts(@heights, window_height),
   }
 }

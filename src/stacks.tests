@@ -44,13 +44,13 @@ test "ribs lie in order, 5 to 12 mm apart, and one that could be on one sheet is
 ) {
   stacks = stacks_of(if is_round { round_section() } else { sample_section() }, chords.map(c => c))
   all = stacks.flat_map(stack => stack.ribs)
-  expect all.map(placed => placed.cut.whole.chord.units) == chords.map(chord => chord.units)
-  for at, placed in all { expect placed.number == at + 1 }
+  expect all.map(stacked => stacked.cut.whole.chord.units) == chords.map(chord => chord.units)
+  for at, stacked in all { expect stacked.number == at + 1 }
 
   for stack in stacks {
     layout = stack.lay_out()
     var above: Int? = none
-    for Placed { cut, level, .. } in stack.ribs {
+    for StackedRib { cut, level, .. } in stack.ribs {
       low = level + lowest(cut.outline)
       high = level + highest(cut.outline)
       if above is some(last_low) { expect 5_000 <= last_low - high <= 12_000 }

@@ -6,7 +6,7 @@ import ./labels
 import ./pdf { Drawing, Label, Part, Window }
 import ./search { Fit }
 import ./sheets { Paper, clearance, window_bottom, window_height, window_left, window_width }
-import ./stacks { Layout, Placed, Stack }
+import ./stacks { Layout, Stack, StackedRib }
 
 const ruler_length = 100_000
 const window_size = Spot { x: window_width, y: window_height }
@@ -23,8 +23,8 @@ pub fn draw(fit: Fit, ribs: [CutRib], has_labels: Bool, paper: Paper) -> Templat
   // of a rib is clipped away, or left where a printer can't reach.
   claim before pdf.document(page_size, parts) {
     page_size == Spot { x: paper.width, y: paper.height }
-      and any stacks.stack_up(stacked) returned all {
-        stacked == ribs and parts.size == all.size and every at, stack in all {
+      and any stacks.stack_up(given) returned all {
+        given == ribs and parts.size == all.size and every at, stack in all {
           cuts_out(parts[at].figure, stack) and prints_all(parts[at], stack, paper)
         }
       }
@@ -85,8 +85,8 @@ fn title_for(fit: Fit, stack: Stack, rib_count: Int) -> Text {
 
 // The lines in the cutting pen are the ribs' outlines, in order, each moved to its own level.
 spec fn cuts_out(drawing: Drawing, stack: Stack) -> Bool {
-  cut_lines(drawing).size == stack.ribs.size and every at, placed in stack.ribs {
-    is_moved(cut_lines(drawing)[at].spots, placed.cut.outline, placed.level)
+  cut_lines(drawing).size == stack.ribs.size and every at, stacked in stack.ribs {
+    is_moved(cut_lines(drawing)[at].spots, stacked.cut.outline, stacked.level)
   }
 }
 
@@ -134,29 +134,29 @@ fn figure(stack: Stack, has_labels: Bool) -> Drawing {
   claim cuts_out(result, stack)
 
   var drawing = Drawing.new()
-  for at, placed in stack.ribs {
+  for at, stacked in stack.ribs {
     invariant cut_lines(drawing).size == at
 
-    draw_guides(edit drawing, placed)
-    drawing.line(:cut, placed.moved(placed.cut.outline))
-    if has_labels { labels.draw(edit drawing, placed, stack) }
+    draw_guides(edit drawing, stacked)
+    drawing.line(:cut, stacked.moved(stacked.cut.outline))
+    if has_labels { labels.draw(edit drawing, stacked, stack) }
   }
 
   drawing
 }
 
 // The chord line, which has a tick at each tenth, and the ends that come off.
-fn draw_guides(edit drawing: Drawing, placed: Placed) {
+fn draw_guides(edit drawing: Drawing, stacked: StackedRib) {
   claim cut_lines(drawing) == cut_lines(old drawing)
 
-  length = placed.cut.whole.chord.units
-  drawing.line(:dashed, placed.moved([Spot { x: 0, y: 0 }, Spot { x: length, y: 0 }]))
+  length = stacked.cut.whole.chord.units
+  drawing.line(:dashed, stacked.moved([Spot { x: 0, y: 0 }, Spot { x: length, y: 0 }]))
   for tenth in 1..10 {
     x = length * tenth / 10
-    drawing.line(:guide, placed.moved([Spot { x, y: -1_000 }, Spot { x, y: 1_000 }]))
+    drawing.line(:guide, stacked.moved([Spot { x, y: -1_000 }, Spot { x, y: 1_000 }]))
   }
 
-  for offcut in placed.cut.offcuts { drawing.line(:dashed, placed.moved(offcut)) }
+  for offcut in stacked.cut.offcuts { drawing.line(:dashed, stacked.moved(offcut)) }
 }
 
 fn all_sheets(layout: Layout, title: Str) -> List<Drawing> {
