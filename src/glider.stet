@@ -1,5 +1,5 @@
 // The whole glider that a wing has to carry.
-import ./units { Grams, Millimeters }
+import ./units { Grams, Millimeters, to_kilograms, to_meters }
 
 pub type Weight = Grams where 1 <= it <= 100_000, "has to be from 1 to 100000 grams"
 pub type Span = Millimeters where 1 <= it <= 100_000, "has to be from 1 to 100000 millimeters"
@@ -10,9 +10,7 @@ const newtons_per_kilogram = 9.81
 
 // What each meter of the span has to carry.
 pub fn Glider.newtons_per_meter(self) -> F64 {
-  kilograms = F64(@weight.units) / 1e6
-  meters = F64(@span.units) / 1e6
-  kilograms * newtons_per_kilogram / meters
+  to_kilograms(@weight) * newtons_per_kilogram / to_meters(@span)
 }
 
 expect Glider { weight: 1_000, span: 1_000 }.newtons_per_meter() == 9.81

@@ -128,5 +128,5 @@ fn coordinates(spot: Spot) -> Text { "{millimeters(spot.x)} {millimeters(spot.y)
 fn millimeters(micrometers: Int) -> Text { Millimeters.units(micrometers).text() }
 
 fn points(micrometers: Int) -> Text {
-  (F64(micrometers) / 1000.0 * points_per_millimeter).to_fixed(3)
+  (units.to_millimeters(F64(micrometers)) * points_per_millimeter).to_fixed(3)
 }

@@ -9,6 +9,7 @@ import ./lift { Attack, Lift }
 import ./rib { Chord }
 import ./rib_set
 import ./search { Fit }
+import ./units { to_meters, to_millimeters }
 
 // In meters per second. No glider flies slower than this. Much faster, and air is squeezed enough
 // for the theory to be wrong.
@@ -100,7 +101,12 @@ fn Report.size_table(self) -> Text {
 }
 
 fn Report.size_cells(self, name: Str, wanted: F64, found: F64) -> List<Text> {
-  [name, percent(wanted), percent(found), "{fixed(found * F64(@chord.units) / 1000.0, 2)} mm"]
+  [
+    name,
+    percent(wanted),
+    percent(found),
+    "{fixed(to_millimeters(found * F64(@chord.units)), 2)} mm",
+  ]
 }
 
 fn Report.about_lift(self) -> Text {
@@ -199,8 +205,7 @@ fn Report.mean_chord(self) -> Chord { rib_set.mean_chord(@chord, @tip_chord) }
 
 // For each meter of span.
 fn Report.newtons(self, coefficient: F64) -> F64 {
-  chord_in_meters = F64(@mean_chord().units) / 1e6
-  coefficient * 0.5 * air_density * @speed * @speed * chord_in_meters
+  coefficient * 0.5 * air_density * @speed * @speed * to_meters(@mean_chord())
 }
 
 pub fn Report.rib_table(self, ribs: [CutRib]) -> Text {
@@ -214,8 +219,8 @@ fn Report.rib_cells(self, number: Int, cut: CutRib) -> List<Text> {
   [
     "{number}",
     figures.exact(chord),
-    fixed(@fit.found.thickness * F64(chord.units) / 1000.0, 1),
-    fixed(F64(cut.nose_height()) / 1000.0, 1),
-    fixed(F64(cut.tail_height()) / 1000.0, 1),
+    fixed(to_millimeters(@fit.found.thickness * F64(chord.units)), 1),
+    fixed(to_millimeters(F64(cut.nose_height())), 1),
+    fixed(to_millimeters(F64(cut.tail_height())), 1),
   ]
 }

@@ -7,6 +7,7 @@ import ./pdf { Drawing, Label, Part, Window }
 import ./search { Fit }
 import ./sheets { Paper, clearance, window_bottom, window_height, window_left, window_width }
 import ./stacks { Layout, Stack, StackedRib }
+import ./units { Millimeters }
 
 const ruler_length = 100_000
 const window_size = Spot { x: window_width, y: window_height }
@@ -230,7 +231,7 @@ fn draw_rulers(edit page: Drawing) {
     page.line(:guide, [on_window(-8_000, at), on_window(tip, at)])
   }
 
-  caption = "Each ruler must measure {ruler_length / 1_000} mm."
+  caption = "Each ruler must measure {figures.length(Millimeters.units(ruler_length))}."
   page.label(on_window(ruler_length + 4_000, -8_000), 3_000, caption)
 }
 
