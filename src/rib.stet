@@ -95,6 +95,10 @@ fn is_beyond(spot: Spot, line: [Spot], side: Side) -> Bool {
 // on the chord: near the ends of a thin, steep rib, half a micrometer along it is many up or down.
 // The surfaces are rounded apart within a margin of each end, which grows until that's enough.
 fn Rib.rounded_apart(section: Section, chord: Chord) -> Rib {
+  claim result.chord == chord
+  claim is_to_scale(result.upper, section.upper.points, chord)
+  claim is_to_scale(result.lower, section.lower.points, chord)
+
   var margin = 1
   loop {
     made = Rib {
@@ -114,6 +118,10 @@ fn Rib.rounded_apart(section: Section, chord: Chord) -> Rib {
 
 // One surface, which leans away from the other within `margin` of either end.
 fn rounded_outward(section: Section, side: Side, chord: Chord, margin: Int) -> List<Spot> {
+  claim spans(result, chord)
+  claim if side == :top { is_to_scale(result, section.upper.points, chord) }
+  claim if side == :bottom { is_to_scale(result, section.lower.points, chord) }
+
   surface = if side == :top { section.upper } else { section.lower }
   bow: Side = if section.circle.center.im > 0.0 { :top } else { :bottom }
   surface.points.map(point => {
